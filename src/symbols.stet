@@ -1,0 +1,60 @@
+// Turns a line into symbols, so that later steps can tell notation from ordinary characters.
+import unicode
+import ./mistakes { Mistake }
+
+pub type Symbol =
+  | typed(Char)    // This may be notation, such as a bracket.
+  | literal(Char)  // This is never notation: it was escaped, or came from a tilde.
+  | tilde
+  | double_tilde
+
+// Reads escapes and tildes, and shortens each run of spaces and tabs to one space.
+pub fn scan(line: Str) -> List<Symbol> {
+  var symbols = List<Symbol>(), is_escaped = false
+  for written in line.chars {
+    char = if written == '\t' { ' ' } else { written }
+    if unicode.category(char) is :control { fail Mistake.control_character }
+
+    if is_escaped {
+      symbols.push(:literal(char))
+      is_escaped = false
+    } else if char == '\\' {
+      is_escaped = true
+    } else if char is '~' | '⁓' {
+      push_tilde(edit symbols)
+    } else if char != ' ' or not symbols.ends_with([Symbol.typed(' ')]) {
+      symbols.push(:typed(char))
+    }
+  }
+
+  if is_escaped { fail Mistake.trailing_backslash }
+  symbols
+}
+
+fn push_tilde(edit symbols: List<Symbol>) {
+  match symbols.last() {
+    some(:double_tilde) => fail Mistake.too_many_tildes
+    some(:tilde) => symbols[symbols.size - 1] = :double_tilde
+    else => symbols.push(:tilde)
+  }
+}
+
+pub fn Symbol.is_space(self) -> Bool { self is :typed(char) and char.is_space() }
+
+pub fn trim(symbols: [Symbol]) -> [Symbol] {
+  first = symbols.find_where(symbol => not symbol.is_space()) else return symbols[..0]
+  last = symbols.find_last_where(symbol => not symbol.is_space()) else panic("first isn't a space")
+  symbols[first..last + 1]
+}
+
+// Returns the characters of symbols that should hold no more notation, and refuses any that do.
+pub fn characters(symbols: [Symbol]) -> List<Char> {
+  symbols.map(symbol => match symbol {
+    :typed(char) if char is '[' | ']' | '{' | '}' | '<' | '>' | '|' | '^' =>
+      fail Mistake.stray_mark(char)
+    :typed(char) | :literal(char) => char
+    :tilde | :double_tilde => fail Mistake.stray_mark('~')
+  })
+}
+
+pub fn plain_text(symbols: [Symbol]) -> Text { Text.from_chars(characters(symbols)) }

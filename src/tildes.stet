@@ -1,0 +1,48 @@
+// What a tilde stands for.
+import unicode
+import ./mistakes { Mistake }
+import ./symbols { Symbol, characters }
+
+// The word that's in scope. Without a bar, all of it is the stem.
+pub data Headword { stem: List<Char>, ending: List<Char> }
+
+// Reads a headword such as `navigat|e`.
+pub fn read_headword(written: [Symbol]) -> Headword {
+  if written.is_empty() { fail Mistake.empty_headword }
+  bar = written.find(:typed('|')) else return Headword { stem: characters(written), ending: [] }
+
+  stem = written[..bar]
+  ending = written[bar + 1..]
+  if stem.is_empty() or stem[bar - 1].is_space() or ending.is_empty() or ending.has(:typed('|')) {
+    fail Mistake.misplaced_bar
+  }
+
+  Headword { stem: characters(stem), ending: characters(ending) }
+}
+
+pub fn Headword.spelling(self) -> Text { Text.from_chars(@stem + @ending) }
+
+// Replaces each tilde. What goes in is literal, so a headword can't bring notation into the line.
+pub fn Headword.expand(self, line: [Symbol]) -> List<Symbol> {
+  var expanded = List<Symbol>()
+  for at, symbol in line {
+    match symbol {
+      :tilde if at + 1 < line.size and begins_ending(line[at + 1]) =>
+        expanded.append(literals(@stem))
+      :tilde | :double_tilde => expanded.append(literals(@stem + @ending))
+      :typed(_) | :literal(_) => expanded.push(symbol)
+    }
+  }
+
+  expanded
+}
+
+// A bar counts, for a derived form such as `~|ion` that keeps its headword's stem.
+fn begins_ending(symbol: Symbol) -> Bool {
+  :typed(char) = symbol else return false
+  char == '|' or unicode.is_letter(char) or is_combining(char)
+}
+
+fn is_combining(char: Char) -> Bool { unicode.category(char) is :nonspacing_mark | :spacing_mark }
+
+fn literals(chars: [Char]) -> List<Symbol> { chars.map(char => Symbol.literal(char)) }

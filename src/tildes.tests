@@ -1,0 +1,36 @@
+import ./symbols { plain_text, scan }
+
+fn expanded(headword: Str, line: Str) -> Text {
+  plain_text(read_headword(scan(headword)).expand(scan(line)))
+}
+
+test "a tilde by itself is the whole headword" {
+  expect expanded("navigat|e", "to ~ by ~") == "to navigate by navigate"
+  expect expanded("moor|ing", "~-line, ~'s, re~, ~2")
+    == "mooring-line, mooring's, remooring, mooring2"
+}
+
+test "a tilde with an ending is the stem" {
+  expect expanded("navigat|e", "~ion, ~e, un~ed") == "navigation, navigate, unnavigated"
+  expect expanded("lee| shore", "~ward of a ~") == "leeward of a lee shore"
+  expect expanded("anchor", "~age") == "anchorage"
+}
+
+test "an ending can be in any script, or begin with an accent" {
+  expect expanded("amarr|er", "~é") == "amarré"
+  expect expanded("якор|ь", "~я") == "якоря"
+  expect expanded("cale|r", "~\u{301}") == "cale\u{301}"
+}
+
+test "a double tilde is the whole headword, even with an ending" {
+  expect expanded("moor|ing", "~s, ~~s") == "moors, moorings"
+}
+
+test "a headword's own marks stay ordinary characters" {
+  expect expanded(`\~a\|\[`, `~ \~`) == "~a|[ ~"
+}
+
+test "a bar needs a stem and an ending" {
+  expect read_headword(scan(each("|a", "a|", "a|b|c", "lee |shore"))) fails :misplaced_bar
+  expect read_headword([]) fails :empty_headword
+}
