@@ -7,6 +7,7 @@ pub type Mistake =
   | empty_headword
   | misplaced_bar
   | stray_mark(Char)
+  | out_of_order(found: Text, expected: Text)
 
 pub fn Mistake.message(self) -> Text {
   match self {
@@ -16,5 +17,6 @@ pub fn Mistake.message(self) -> Text {
     :empty_headword => "a headword is missing"
     :misplaced_bar => "a headword takes one bar, right after its stem and before its ending"
     :stray_mark(mark) => "{mark} doesn't belong here (write \\{mark} for the plain character)"
+    :out_of_order(found, expected) => "sense {found} is out of order: expected {expected}"
   }
 }

@@ -1,0 +1,69 @@
+// The numbered senses of one entry, and which of them each label covers.
+import ./mistakes { Mistake }
+
+// Sense 2.1 is [2, 1]. The headword's own line counts as a sense above all the others, and is [].
+pub type SenseNumber = List<Int>
+
+pub data Sense { line: Int, labels: List<Text>, text: Text }
+
+pub type Outline {
+  pub readonly senses: Map<SenseNumber, Sense>,  // These are in the order that they were written.
+  latest: SenseNumber,
+}
+
+pub fn Outline.new(take head: Sense) -> Outline {
+  var senses = Map<SenseNumber, Sense>()
+  senses[[]] = head
+  Outline { senses, latest: [] }
+}
+
+// The next sense is the first one beneath the latest, or the one after it or after any above it.
+pub fn Outline.expects(self, number: [Int]) -> Bool {
+  last = number.last() else return false
+  depth = number.size - 1
+  @latest.starts_with(number[..depth])
+    and last == if depth == @latest.size { 1 } else { @latest[depth] + 1 }
+}
+
+pub fn Outline.add(edit self, number: [Int], take sense: Sense) {
+  if not @expects(number) {
+    fail Mistake.out_of_order(dotted(number), @describe_expected())
+  }
+
+  @senses[number] = sense
+  @latest = number
+}
+
+fn Outline.describe_expected(self) -> Text {
+  var choices = [dotted(@latest + [1])].list()
+  for depth in reverse 0..@latest.size {
+    choices.push(dotted(@latest[..depth] + [@latest[depth] + 1]))
+  }
+
+  choices.join(" or ")
+}
+
+// Returns the labels that cover a sense, outermost first.
+pub fn Outline.labels(self, number: [Int]) -> Set<Text> {
+  var labels = Set<Text>()
+  for depth in 0..number.size + 1 {
+    if @senses.get(number[..depth]) is some(above) { labels.extend(above.labels) }
+  }
+
+  labels
+}
+
+// Reads a number such as `2.1`, which may end with a period.
+pub fn read_number(text: Str) -> SenseNumber? {
+  var number = List<Int>()
+  for digits in text.trim_suffix(".").split('.') { number.push(try read_count(digits)) }
+  number
+}
+
+// Reads 1, 2, 3 and so on. A leading zero is refused, so that each number has one spelling.
+pub fn read_count(digits: Str) -> Int? {
+  if digits.starts_with("0") { return none }
+  Int.of(try digits.parse_digits(10))
+}
+
+pub fn dotted(number: [Int]) -> Text { number.map(part => "{part}").join(".") }
