@@ -1,6 +1,7 @@
 // What can be wrong in a glossary, and the words that tell its compiler how to mend it.
 
 pub type Mistake =
+  | not_utf8
   | control_character
   | trailing_backslash
   | too_many_tildes
@@ -8,9 +9,20 @@ pub type Mistake =
   | misplaced_bar
   | stray_mark(Char)
   | out_of_order(found: Text, expected: Text)
+  | unclosed(Char)
+  | empty_label
+  | misplaced_label
+  | missing_colon
+  | no_headword_yet
+  | not_a_sense
+  | unindented_sense
+  | undefined
+
+pub data Problem { line: Int, mistake: Mistake }
 
 pub fn Mistake.message(self) -> Text {
   match self {
+    :not_utf8 => "the line isn't UTF-8"
     :control_character => "the line has a control character"
     :trailing_backslash => `nothing follows the \ (write \\ for a backslash)`
     :too_many_tildes => `three tildes in a row (write \~ for a plain tilde)`
@@ -18,5 +30,13 @@ pub fn Mistake.message(self) -> Text {
     :misplaced_bar => "a headword takes one bar, right after its stem and before its ending"
     :stray_mark(mark) => "{mark} doesn't belong here (write \\{mark} for the plain character)"
     :out_of_order(found, expected) => "sense {found} is out of order: expected {expected}"
+    :unclosed(mark) => "{mark} is never closed"
+    :empty_label => "a label is empty"
+    :misplaced_label => "a label goes right after its headword or sense number"
+    :missing_colon => "expected a colon between the headword's labels and its definition"
+    :no_headword_yet => "this line is indented, but there's no headword above it"
+    :not_a_sense => "an indented line begins with a sense number, such as 2 or 2.1"
+    :unindented_sense => `a sense has to be indented (if this is a headword, begin it with \)`
+    :undefined => "there's no definition here, and no sense beneath it"
   }
 }

@@ -58,3 +58,20 @@ pub fn characters(symbols: [Symbol]) -> List<Char> {
 }
 
 pub fn plain_text(symbols: [Symbol]) -> Text { Text.from_chars(characters(symbols)) }
+
+// Returns a headword or a label in the form in which it's compared. An accented letter can be typed
+// as one character or two, and both are the same spelling.
+pub fn term(symbols: [Symbol]) -> Text { unicode.nfc(plain_text(trim(symbols))) }
+
+// Splits before the first of some marks. If there's none, the second part is empty.
+pub fn split_before(symbols: [Symbol], marks: [Char]) -> ([Symbol], [Symbol]) {
+  at = symbols.find_where(symbol => symbol is :typed(char) and marks.has(char)) else symbols.size
+  (symbols[..at], symbols[at..])
+}
+
+// If the symbols begin with `open`, returns what's between it and `close`, and what follows.
+pub fn enclosed(symbols: [Symbol], open: Char, close: Char) -> ([Symbol], [Symbol])? {
+  inside = try symbols.strip_prefix([Symbol.typed(open)])
+  end = inside.find(:typed(close)) else fail Mistake.unclosed(open)
+  (inside[..end], inside[end + 1..])
+}

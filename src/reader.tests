@@ -1,0 +1,50 @@
+fn only_entry(text: Str) -> Entry {
+  reading = read(text)
+  expect reading.problems == [] and reading.entries.size == 1
+  reading.entries[0]
+}
+
+fn problems(text: [u8]) -> List<(Int, Mistake)> {
+  read(text).problems.map(problem => (problem.line, problem.mistake))
+}
+
+test "an entry has a headword, labels and senses" {
+  entry = only_entry("moor|ing [a, b] [usu. ~~s]: a place\n  1. [c]\n\t1.1 a ~ that ~s: yes\n")
+  expect entry.name == "mooring"
+  expect entry.outline.senses[[]]
+    == Sense { line: 1, labels: ["a", "b", "usu. moorings"], text: "a place" }
+  expect entry.outline.senses[[1]] == Sense { line: 2, labels: ["c"], text: "" }
+  expect entry.outline.senses[[1, 1]]
+    == Sense { line: 3, labels: [], text: "a mooring that moors: yes" }
+}
+
+test "comments, blank lines, CR LF and a byte order mark are passed over" {
+  entry = only_entry("\u{feff}# top\r\naft\r\n\r\n# note\r\n  # note\r\n  1 back\r\n")
+  expect entry.outline.senses[[1]].line == 6
+  expect read("") == Reading {}
+}
+
+test "a headword can begin with a number, unless it would be the next sense" {
+  expect problems("aft\n  1 back\n12 metre: a yacht\n\\1 design: a class\n420: a dinghy") == []
+  expect problems("aft\n  1 back\n2 rear: end") == [(3, :unindented_sense)]
+}
+
+test "each mistake is reported with its line" {
+  expect problems("  1 back") == [(1, :no_headword_yet)]
+  expect problems("aft\n  back") == [(2, :not_a_sense)]
+  expect problems("aft\n  1 back [old] rear") == [(2, :misplaced_label)]
+  expect problems("aft: [old] back") == [(1, :misplaced_label)]
+  expect problems("aft [old] back") == [(1, :missing_colon)]
+  expect problems("aft [old: back") == [(1, :unclosed('['))]
+  expect problems("aft [old,]: back") == [(1, :empty_label)]
+  expect problems(": back") == [(1, :empty_headword)]
+  expect problems("~s: back") == [(1, :stray_mark('~'))]
+  expect problems("aft") == [(1, :undefined)]
+  expect problems("aft\n  1 [old]\n  2 back") == [(2, :undefined)]
+  expect problems(concat(["aft: back\nbow: ", [u8(0xff)]])) == [(2, :not_utf8)]
+}
+
+test "one mistake doesn't hide those in later entries, or cause others" {
+  expect problems("aft\n  2 a\n  3 b\nbow: front\nkeel: ]")
+    == [(2, :out_of_order("2", "1")), (5, :stray_mark(']'))]
+}
