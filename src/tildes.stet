@@ -29,7 +29,7 @@ pub fn Headword.expand(self, line: [Symbol]) -> List<Symbol> {
     match symbol {
       :tilde if at + 1 < line.size and begins_ending(line[at + 1]) =>
         expanded.append(literals(@stem))
-      :tilde | :double_tilde => expanded.append(literals(@stem + @ending))
+      :tilde | :double_tilde => expanded.append(literals(@stem) + literals(@ending))
       :typed(_) | :literal(_) => expanded.push(symbol)
     }
   }
