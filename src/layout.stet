@@ -8,7 +8,7 @@ pub fn entry_text(entry: Entry) -> Text {
   for number, sense in entry.outline.senses {
     labels = bracketed(entry.outline.labels(number).keys())
     if number.is_empty() {
-      text.add(spaced([entry.name, labels]) + "\n")
+      text.add(spaced([entry.name.printed(), labels]) + "\n")
       if not sense.text.is_empty() { text.add("  {sense.text}\n") }
     } else {
       text.add("  ".repeat(number.size) + spaced([dotted(number), labels, sense.text]) + "\n")

@@ -17,6 +17,9 @@ pub type Mistake =
   | not_a_sense
   | unindented_sense
   | undefined
+  | bad_homograph
+  | typed_superscript
+  | same_name(spelling: Text, other_line: Int)
 
 pub data Problem { line: Int, mistake: Mistake }
 
@@ -38,5 +41,9 @@ pub fn Mistake.message(self) -> Text {
     :not_a_sense => "an indented line begins with a sense number, such as 2 or 2.1"
     :unindented_sense => `a sense has to be indented (if this is a headword, begin it with \)`
     :undefined => "there's no definition here, and no sense beneath it"
+    :bad_homograph => "expected a homograph number after ^, as in bow^2"
+    :typed_superscript => `write a homograph number as in bow^2 (or \² if it's part of the word)`
+    :same_name(word, line) =>
+      "\"{word}\" is also on line {line}: give each its own number, as in {word}^1 and {word}^2"
   }
 }

@@ -2,6 +2,7 @@
 import unicode
 import ./entries { Entry }
 import ./mistakes { Mistake, Problem }
+import ./names { Name, split_homograph }
 import ./outlines { Outline, Sense, SenseNumber, read_number }
 import ./symbols { Symbol, enclosed, plain_text, scan, split_before, term, trim }
 import ./tildes { Headword, read_headword }
@@ -85,10 +86,11 @@ fn continues(line: Line, entry: Entry) -> Bool {
   read_number(line.first_word()) is some(number) and entry.outline.expects(number)
 }
 
-// Reads `headword [labels]: definition`, where only the headword is required.
+// Reads `headword^2 [labels]: definition`, where only the headword is required.
 fn read_head(line: Int, symbols: [Symbol]) -> Draft {
   (written, rest) = split_before(symbols, ['[', ':'])
-  headword = read_headword(trim(written))
+  (word, homograph) = split_homograph(written)
+  headword = read_headword(word)
   expanded = headword.expand(rest)
   (labels, after_labels) = read_labels(expanded)
   definition = after_labels.strip_prefix([Symbol.typed(':')]) else after_labels
@@ -97,10 +99,8 @@ fn read_head(line: Int, symbols: [Symbol]) -> Draft {
   }
 
   head = Sense { line, labels, text: read_definition(definition) }
-  Draft {
-    entry: Entry { name: unicode.nfc(headword.spelling()), outline: Outline(head) },
-    headword,
-  }
+  name = Name { spelling: unicode.nfc(headword.spelling()), homograph }
+  Draft { entry: Entry { line, name, outline: Outline(head) }, headword }
 }
 
 // Reads `2.1 [labels] definition`.

@@ -10,7 +10,7 @@ fn problems(text: [u8]) -> List<(Int, Mistake)> {
 
 test "an entry has a headword, labels and senses" {
   entry = only_entry("moor|ing [a, b] [usu. ~~s]: a place\n  1. [c]\n\t1.1 a ~ that ~s: yes\n")
-  expect entry.name == "mooring"
+  expect entry.name == Name { spelling: "mooring" }
   expect entry.outline.senses[[]]
     == Sense { line: 1, labels: ["a", "b", "usu. moorings"], text: "a place" }
   expect entry.outline.senses[[1]] == Sense { line: 2, labels: ["c"], text: "" }

@@ -1,0 +1,41 @@
+// How an entry is told from others with the same spelling.
+import ./alphabet
+import ./mistakes { Mistake }
+import ./outlines { read_count }
+import ./symbols { Symbol, split_before, term, trim }
+
+pub data Name { spelling: Text, homograph: Int? = none }
+
+const superscripts: List<Char> = ['⁰', '¹', '²', '³', '⁴', '⁵', '⁶', '⁷', '⁸', '⁹']
+
+// Splits `bow^2` into the word and its homograph number.
+pub fn split_homograph(symbols: [Symbol]) -> ([Symbol], Int?) {
+  (before, suffix) = split_before(symbols, ['^'])
+  word = trim(before)
+
+  // If `bow²` were taken as a spelling, it would print just as `bow^2` does, and so would its
+  // tildes.
+  if word.last() is some(:typed(char)) and superscripts.has(char) { fail Mistake.typed_superscript }
+
+  if suffix.is_empty() { return (word, none) }
+  (word, read_count(term(suffix[1..])) else fail Mistake.bad_homograph)
+}
+
+// Returns the name as it's printed, such as "bow²".
+pub fn Name.printed(self) -> Text {
+  var text = copy @spelling
+  if @homograph is some(number) {
+    for digit in "{number}".bytes { text.push_char(superscripts[digit - '0']) }
+  }
+
+  text
+}
+
+// Returns the name as it's typed, such as "bow^2".
+pub fn Name.typed(self) -> Text {
+  if @homograph is some(number) { "{@spelling}^{number}" } else { @spelling }
+}
+
+pub fn Name.sort_key(self) -> ((Text, Text), Int) {
+  (alphabet.sort_key(@spelling), @homograph else 0)
+}
