@@ -1,5 +1,22 @@
 // An entry as its compiler wrote it, with the tildes expanded.
 import ./names { Name }
-import ./outlines { Outline }
+import ./outlines { Outline, Sense }
 
-pub data Entry { line: Int, name: Name, outline: Outline }
+pub data Entry {
+  line: Int,
+  name: Name,
+  outline: Outline,
+  origin: Name? = none,  // This is the headword of a derived form.
+  derived: List<Name> = [],
+}
+
+pub fn Entry.new(take name: Name, take head: Sense) -> Entry {
+  Entry { line: head.line, name, outline: Outline(Set(), head) }
+}
+
+// Makes the entry of a derived form. It stands beneath the headword's line and beside the numbered
+// senses, so only that line's labels cover it.
+pub fn Entry.derive(edit self, take name: Name, take head: Sense) -> Entry {
+  @derived.push(name)
+  Entry { line: head.line, name, outline: Outline(@outline.labels([]), head), origin: @name }
+}

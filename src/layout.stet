@@ -15,6 +15,11 @@ pub fn entry_text(entry: Entry) -> Text {
     }
   }
 
+  if entry.origin is some(origin) { text.add("  Derived from: {origin.printed()}\n") }
+  if not entry.derived.is_empty() {
+    text.add("  Derived forms: {entry.derived.map(name => name.printed()).join(", ")}\n")
+  }
+
   text
 }
 

@@ -38,8 +38,8 @@ pub fn Mistake.message(self) -> Text {
     :misplaced_label => "a label goes right after its headword or sense number"
     :missing_colon => "expected a colon between the headword's labels and its definition"
     :no_headword_yet => "this line is indented, but there's no headword above it"
-    :not_a_sense => "an indented line begins with a sense number, such as 2 or 2.1"
-    :unindented_sense => `a sense has to be indented (if this is a headword, begin it with \)`
+    :not_a_sense => "an indented line begins with a sense number, such as 2 or 2.1, or with +"
+    :unindented_sense => `indent a sense or a derived form (or begin with \ if it's a headword)`
     :undefined => "there's no definition here, and no sense beneath it"
     :bad_homograph => "expected a homograph number after ^, as in bow^2"
     :typed_superscript => `write a homograph number as in bow^2 (or \² if it's part of the word)`

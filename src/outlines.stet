@@ -8,13 +8,14 @@ pub data Sense { line: Int, labels: List<Text>, text: Text }
 
 pub type Outline {
   pub readonly senses: Map<SenseNumber, Sense>,  // These are in the order that they were written.
+  pub readonly inherited: Set<Text>,  // A derived form has these labels from its headword.
   latest: SenseNumber,
 }
 
-pub fn Outline.new(take head: Sense) -> Outline {
+pub fn Outline.new(take inherited: Set<Text>, take head: Sense) -> Outline {
   var senses = Map<SenseNumber, Sense>()
   senses[[]] = head
-  Outline { senses, latest: [] }
+  Outline { senses, inherited, latest: [] }
 }
 
 // The next sense is the first one beneath the latest, or the one after it or after any above it.
@@ -45,7 +46,7 @@ fn Outline.describe_expected(self) -> Text {
 
 // Returns the labels that cover a sense, outermost first.
 pub fn Outline.labels(self, number: [Int]) -> Set<Text> {
-  var labels = Set<Text>()
+  var labels = copy @inherited
   for depth in 0..number.size + 1 {
     if @senses.get(number[..depth]) is some(above) { labels.extend(above.labels) }
   }

@@ -3,7 +3,7 @@ fn labeled(labels: Str) -> Sense {
 }
 
 fn outline_of(senses: [(Str, Str)]) -> Outline {
-  var outline = Outline(labeled("naut"))
+  var outline = Outline(Set(), labeled("naut"))
   for (number, labels) in senses {
     outline.add(read_number(number) else panic("a bad number"), labeled(labels))
   }

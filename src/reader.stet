@@ -64,17 +64,33 @@ fn indented_count(lines: [Line]) -> Int {
   lines.find_where(line => not line.is_indented()) else lines.size
 }
 
-// Reads a headword's line and the indented lines beneath it.
+fn Line.is_derived_form(self) -> Bool { @first_word().starts_with("+") }
+
+// Returns what follows the indent and the first `skipped` bytes.
+fn Line.symbols(self, skipped: Int) -> List<Symbol> {
+  (_, content) = unicode.split_prefix_where(@text, c => c.is_space())
+  scan(content[skipped..])
+}
+
+// Reads a headword's line and the indented lines beneath it. Returns its entry, and then one for
+// each derived form.
 fn read_block(first: Line, indented: [Line], previous: read Entry?) -> List<Entry> {
-  var draft = on_line(first, () => {
-    if first.is_indented() { fail Mistake.no_headword_yet }
-    if previous is some(entry) and continues(first, entry) { fail Mistake.unindented_sense }
-    read_head(first.number, trim(scan(first.text)))
-  })
+  var main = on_line(first, () => read_main(first, previous)), forms = List<Draft>()
+  for line in indented {
+    on_line(line, () => {
+      if line.is_derived_form() {
+        forms.push(main.read_derived_form(line))
+      } else if edit forms.last() is some(form) {
+        form.add_sense(line)
+      } else {
+        main.add_sense(line)
+      }
+    })
+  }
 
-  for line in indented { on_line(line, () => draft.add_sense(line)) }
-
-  [draft.finish()]
+  var entries: List<Entry> = [main.finish()]
+  for form in take forms { entries.push(form.finish()) }
+  entries
 }
 
 fn on_line<T>(line: Line, step: fn() -> T fails Mistake) -> T {
@@ -83,32 +99,53 @@ fn on_line<T>(line: Line, step: fn() -> T fails Mistake) -> T {
 
 // A headword may begin with a number, as "12 metre" does, but not with the next sense's.
 fn continues(line: Line, entry: Entry) -> Bool {
-  read_number(line.first_word()) is some(number) and entry.outline.expects(number)
+  line.is_derived_form()
+    or (read_number(line.first_word()) is some(number) and entry.outline.expects(number))
 }
 
 // Reads `headword^2 [labels]: definition`, where only the headword is required.
-fn read_head(line: Int, symbols: [Symbol]) -> Draft {
+fn read_main(line: Line, previous: read Entry?) -> Draft {
+  if line.is_indented() { fail Mistake.no_headword_yet }
+  if previous is some(entry) and continues(line, entry) { fail Mistake.unindented_sense }
+
+  symbols = line.symbols(0)
   (written, rest) = split_before(symbols, ['[', ':'])
+  (name, headword) = read_name(written)
+  Draft { entry: Entry(name, read_head(line.number, headword.expand(rest))), headword }
+}
+
+// Reads `+ ~ion [labels]: definition`. A tilde in the form itself stands for the main headword, and
+// from there on, the form is in scope.
+fn Draft.read_derived_form(edit self, line: Line) -> Draft {
+  symbols = line.symbols("+".size)
+  (written, rest) = split_before(symbols, ['[', ':'])
+  (name, headword) = read_name(@headword.expand(written))
+  Draft { entry: @entry.derive(name, read_head(line.number, headword.expand(rest))), headword }
+}
+
+fn read_name(written: [Symbol]) -> (Name, Headword) {
   (word, homograph) = split_homograph(written)
   headword = read_headword(word)
-  expanded = headword.expand(rest)
-  (labels, after_labels) = read_labels(expanded)
-  definition = after_labels.strip_prefix([Symbol.typed(':')]) else after_labels
-  if definition.size == after_labels.size and not definition.is_empty() {
-    fail Mistake.missing_colon
+  (Name { spelling: unicode.nfc(headword.spelling()), homograph }, headword)
+}
+
+// Reads the `[labels]: definition` that follows a headword.
+fn read_head(line: Int, symbols: [Symbol]) -> Sense {
+  (labels, rest) = read_labels(symbols)
+  definition = if rest.is_empty() {
+    rest
+  } else {
+    rest.strip_prefix([Symbol.typed(':')]) else fail Mistake.missing_colon
   }
 
-  head = Sense { line, labels, text: read_definition(definition) }
-  name = Name { spelling: unicode.nfc(headword.spelling()), homograph }
-  Draft { entry: Entry { line, name, outline: Outline(head) }, headword }
+  Sense { line, labels, text: read_definition(definition) }
 }
 
 // Reads `2.1 [labels] definition`.
 fn Draft.add_sense(edit self, line: Line) {
   written = line.first_word()
   number = read_number(written) else fail Mistake.not_a_sense
-  (_, content) = unicode.split_prefix_where(line.text, c => c.is_space())
-  expanded = @headword.expand(scan(content[written.size..]))
+  expanded = @headword.expand(line.symbols(written.size))
   (labels, definition) = read_labels(expanded)
   @entry.outline.add(number, Sense { line: line.number, labels, text: read_definition(definition) })
 }
@@ -133,9 +170,12 @@ fn read_definition(symbols: [Symbol]) -> Text {
   plain_text(trim(symbols))
 }
 
-// A sense may be only a heading for those beneath it, but one with nothing at all is a slip.
+// A sense may be only a heading for those beneath it, but one with nothing at all is a slip. A
+// derived form needs no definition, and nor does a headword that only introduces derived forms.
 fn Draft.finish(take self) -> Entry {
+  has_relatives = @entry.origin is not none or not @entry.derived.is_empty()
   for number, sense in @entry.outline.senses {
+    if number.is_empty() and has_relatives { continue }
     if sense.text.is_empty() and not @entry.outline.senses.has(number + [1]) {
       fail Problem { line: sense.line, mistake: :undefined }
     }
