@@ -1,4 +1,5 @@
 // The whole job, from a glossary's bytes to the text that's printed. It uses no ports.
+import ./entries { Entry }
 import ./glossary { Glossary }
 import ./layout
 import ./mistakes { Problem }
@@ -7,7 +8,14 @@ import ./reader
 pub data Rejected { problems: List<Problem> }
 
 pub fn expand(input: [u8]) -> Text {
-  read_glossary(input).sorted_entries().map(entry => layout.entry_text(entry)).join("\n")
+  glossary = read_glossary(input)
+  entries = glossary.sorted_entries()
+
+  // This waits until every entry has been read, or a mistake in one would break each reference to
+  // it.
+  reject_any(entries.flat_map(entry => broken_references(glossary, entry)))
+
+  entries.map(entry => layout.entry_text(glossary, entry)).join("\n")
 }
 
 fn read_glossary(input: [u8]) -> Glossary {
@@ -19,6 +27,19 @@ fn read_glossary(input: [u8]) -> Glossary {
 
   reject_any(reading.problems)
   glossary
+}
+
+fn broken_references(glossary: Glossary, entry: Entry) -> List<Problem> {
+  var problems = List<Problem>()
+  for _, sense in entry.outline.senses {
+    for reference in sense.references() {
+      _ = glossary.resolve(reference) catch mistake {
+        problems.push(Problem { line: sense.line, mistake })
+      }
+    }
+  }
+
+  problems
 }
 
 fn reject_any(problems: [Problem]) {

@@ -84,3 +84,52 @@ test "a derived form is indented, and its senses start again from 1" {
   expect problems("row\n  1 to ~\n  + ~er\n  2 a line")
     == ["4: sense 2 is out of order: expected 1"]
 }
+
+const bows = "bow^1 [nautical]\n  1 the front\n    1.1 [rowing] its rower\nbow^2\n  1 a knot\n"
+
+test "a reference is printed in full, and quotes its sense with that sense's own labels" {
+  expect expand(bows + "aft [old]: not <bow^1 #1.1>, <bow^2#1> or <bow^2 #1>").starts_with("""
+    aft [old]
+      not bow¹ (sense 1.1), bow² (sense 1) or bow² (sense 1)
+        → bow¹ (sense 1.1) [nautical, rowing]: its rower
+        → bow² (sense 1): a knot
+
+    """)
+}
+
+test "a reference with no word stays in its own homograph" {
+  expect expand(bows + "  2 like <#1>")
+    .ends_with("  2 like bow² (sense 1)\n    → bow² (sense 1): a knot\n")
+}
+
+test "a reference can have a tilde, lead to a derived form, and lead in a circle" {
+  expect expand("row^1: see <~er>\n  + ~er: see <row>") == """
+    row¹
+      see rower
+        → rower: see row¹
+      Derived forms: rower
+
+    rower
+      see row¹
+        → row¹: see rower
+      Derived from: row¹
+
+    """
+}
+
+test "a reference that could mean two words, or none, is refused" {
+  expect problems(bows + "z: <bow #1.1>\ny: <bow^3>, <Bow>\nx: <bow^2 #1.1>, <x^1>, <#1>") == [
+    "6: the reference could mean bow^1 or bow^2",
+    "7: there's no entry \"bow^3\"",
+    "7: there's no entry \"Bow\"",
+    "8: \"bow^2\" has no sense 1.1",
+    "8: there's no entry \"x^1\"",
+    "8: \"x\" has no sense 1",
+  ]
+}
+
+test "a reference has to be well formed" {
+  expect problems("aft: <{each("", "#", "aft #a", "^1 #1")}>")
+    == ["1: expected a reference such as <stern>, <bow^1 #2.1> or <#2>"]
+  expect problems("aft: <aft") == ["1: < is never closed"]
+}

@@ -1,18 +1,25 @@
-// How full entries look on the page.
+// How full entries look on the page. Every reference in the glossary has to resolve.
+import ./definitions { Reference }
 import ./entries { Entry }
-import ./outlines { dotted }
+import ./glossary { Glossary }
+import ./names { Name }
+import ./outlines { Sense, dotted }
 
 // Each sense has a line, which is indented by its depth and shows every label that covers it.
-pub fn entry_text(entry: Entry) -> Text {
+pub fn entry_text(glossary: Glossary, entry: Entry) -> Text {
   var text = ""
   for number, sense in entry.outline.senses {
-    labels = bracketed(entry.outline.labels(number).keys())
+    labels = label_text(entry, number)
+    definition = definition_text(glossary, sense)
+    indent = "  ".repeat(max(number.size, 1))
     if number.is_empty() {
       text.add(spaced([entry.name.printed(), labels]) + "\n")
-      if not sense.text.is_empty() { text.add("  {sense.text}\n") }
+      if not definition.is_empty() { text.add("{indent}{definition}\n") }
     } else {
-      text.add("  ".repeat(number.size) + spaced([dotted(number), labels, sense.text]) + "\n")
+      text.add("{indent}{spaced([dotted(number), labels, definition])}\n")
     }
+
+    for quote in quotes(glossary, sense) { text.add("{indent}  → {quote}\n") }
   }
 
   if entry.origin is some(origin) { text.add("  Derived from: {origin.printed()}\n") }
@@ -23,7 +30,48 @@ pub fn entry_text(entry: Entry) -> Text {
   text
 }
 
-fn bracketed(labels: [Text]) -> Text {
+fn definition_text(glossary: Glossary, sense: Sense) -> Text {
+  var text = ""
+  for part in sense.parts {
+    match part {
+      :words(words) => text.add(words)
+      :reference(reference) =>
+        text.add(place_text(target(glossary, reference).name, reference.number))
+    }
+  }
+
+  text
+}
+
+// Quotes each sense that this one refers to. A quote's own references are named but not quoted, so
+// senses can refer to each other.
+fn quotes(glossary: Glossary, sense: Sense) -> Set<Text> {
+  var quoted = Set<Text>()
+  for reference in sense.references() {
+    entry = target(glossary, reference)
+    definition = definition_text(glossary, entry.outline.senses[reference.number])
+    if not definition.is_empty() {
+      quoted.add("{labeled_place(entry, reference.number)}: {definition}")
+    }
+  }
+
+  quoted
+}
+
+fn target(glossary: Glossary, reference: Reference) -> read Entry {
+  glossary.resolve(reference) catch _ { panic("references are checked before they're printed") }
+}
+
+fn labeled_place(entry: Entry, number: [Int]) -> Text {
+  spaced([place_text(entry.name, number), label_text(entry, number)])
+}
+
+fn place_text(name: Name, number: [Int]) -> Text {
+  if number.is_empty() { name.printed() } else { "{name.printed()} (sense {dotted(number)})" }
+}
+
+fn label_text(entry: Entry, number: [Int]) -> Text {
+  labels = entry.outline.labels(number).keys()
   if labels.is_empty() { "" } else { "[{labels.join(", ")}]" }
 }
 

@@ -20,6 +20,10 @@ pub type Mistake =
   | bad_homograph
   | typed_superscript
   | same_name(spelling: Text, other_line: Int)
+  | bad_reference
+  | unknown_entry(name: Text)
+  | ambiguous(choices: List<Text>)
+  | unknown_sense(name: Text, number: Text)
 
 pub data Problem { line: Int, mistake: Mistake }
 
@@ -45,5 +49,9 @@ pub fn Mistake.message(self) -> Text {
     :typed_superscript => `write a homograph number as in bow^2 (or \² if it's part of the word)`
     :same_name(word, line) =>
       "\"{word}\" is also on line {line}: give each its own number, as in {word}^1 and {word}^2"
+    :bad_reference => "expected a reference such as <stern>, <bow^1 #2.1> or <#2>"
+    :unknown_entry(name) => "there's no entry \"{name}\""
+    :ambiguous(choices) => "the reference could mean {choices.join(" or ")}"
+    :unknown_sense(name, number) => "\"{name}\" has no sense {number}"
   }
 }

@@ -1,10 +1,15 @@
 // The numbered senses of one entry, and which of them each label covers.
+import ./definitions { Part, Reference }
 import ./mistakes { Mistake }
 
 // Sense 2.1 is [2, 1]. The headword's own line counts as a sense above all the others, and is [].
 pub type SenseNumber = List<Int>
 
-pub data Sense { line: Int, labels: List<Text>, text: Text }
+pub data Sense { line: Int, labels: List<Text>, parts: List<Part> }
+
+pub fn Sense.references(self) -> List<Reference> {
+  @parts.filter_map(part => if part is :reference(reference) { some(reference) } else { none })
+}
 
 pub type Outline {
   pub readonly senses: Map<SenseNumber, Sense>,  // These are in the order that they were written.

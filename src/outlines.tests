@@ -1,5 +1,5 @@
 fn labeled(labels: Str) -> Sense {
-  Sense { line: 1, labels: labels.words().map(w => "{w}"), text: "" }
+  Sense { line: 1, labels: labels.words().map(w => "{w}"), parts: [] }
 }
 
 fn outline_of(senses: [(Str, Str)]) -> Outline {

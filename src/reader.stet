@@ -1,10 +1,11 @@
 // Reads the lines of a glossary into entries.
 import unicode
+import ./definitions { read_definition }
 import ./entries { Entry }
 import ./mistakes { Mistake, Problem }
 import ./names { Name, split_homograph }
 import ./outlines { Outline, Sense, SenseNumber, read_number }
-import ./symbols { Symbol, enclosed, plain_text, scan, split_before, term, trim }
+import ./symbols { Symbol, enclosed, scan, split_before, term, trim }
 import ./tildes { Headword, read_headword }
 
 pub data Reading { entries: List<Entry> = [], problems: List<Problem> = [] }
@@ -111,7 +112,7 @@ fn read_main(line: Line, previous: read Entry?) -> Draft {
   symbols = line.symbols(0)
   (written, rest) = split_before(symbols, ['[', ':'])
   (name, headword) = read_name(written)
-  Draft { entry: Entry(name, read_head(line.number, headword.expand(rest))), headword }
+  Draft { entry: Entry(name, read_head(line.number, name, headword.expand(rest))), headword }
 }
 
 // Reads `+ ~ion [labels]: definition`. A tilde in the form itself stands for the main headword, and
@@ -120,7 +121,10 @@ fn Draft.read_derived_form(edit self, line: Line) -> Draft {
   symbols = line.symbols("+".size)
   (written, rest) = split_before(symbols, ['[', ':'])
   (name, headword) = read_name(@headword.expand(written))
-  Draft { entry: @entry.derive(name, read_head(line.number, headword.expand(rest))), headword }
+  Draft {
+    entry: @entry.derive(name, read_head(line.number, name, headword.expand(rest))),
+    headword,
+  }
 }
 
 fn read_name(written: [Symbol]) -> (Name, Headword) {
@@ -130,7 +134,7 @@ fn read_name(written: [Symbol]) -> (Name, Headword) {
 }
 
 // Reads the `[labels]: definition` that follows a headword.
-fn read_head(line: Int, symbols: [Symbol]) -> Sense {
+fn read_head(line: Int, name: Name, symbols: [Symbol]) -> Sense {
   (labels, rest) = read_labels(symbols)
   definition = if rest.is_empty() {
     rest
@@ -138,7 +142,7 @@ fn read_head(line: Int, symbols: [Symbol]) -> Sense {
     rest.strip_prefix([Symbol.typed(':')]) else fail Mistake.missing_colon
   }
 
-  Sense { line, labels, text: read_definition(definition) }
+  Sense { line, labels, parts: read_definition(definition, name) }
 }
 
 // Reads `2.1 [labels] definition`.
@@ -147,7 +151,8 @@ fn Draft.add_sense(edit self, line: Line) {
   number = read_number(written) else fail Mistake.not_a_sense
   expanded = @headword.expand(line.symbols(written.size))
   (labels, definition) = read_labels(expanded)
-  @entry.outline.add(number, Sense { line: line.number, labels, text: read_definition(definition) })
+  parts = read_definition(definition, @entry.name)
+  @entry.outline.add(number, Sense { line: line.number, labels, parts })
 }
 
 // Reads any number of groups such as `[nautical, dated]`, and returns what follows them.
@@ -165,18 +170,13 @@ fn read_labels(symbols: [Symbol]) -> (List<Text>, [Symbol]) {
   (labels, rest)
 }
 
-fn read_definition(symbols: [Symbol]) -> Text {
-  if symbols.has(:typed('[')) { fail Mistake.misplaced_label }
-  plain_text(trim(symbols))
-}
-
 // A sense may be only a heading for those beneath it, but one with nothing at all is a slip. A
 // derived form needs no definition, and nor does a headword that only introduces derived forms.
 fn Draft.finish(take self) -> Entry {
   has_relatives = @entry.origin is not none or not @entry.derived.is_empty()
   for number, sense in @entry.outline.senses {
     if number.is_empty() and has_relatives { continue }
-    if sense.text.is_empty() and not @entry.outline.senses.has(number + [1]) {
+    if sense.parts.is_empty() and not @entry.outline.senses.has(number + [1]) {
       fail Problem { line: sense.line, mistake: :undefined }
     }
   }

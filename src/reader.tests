@@ -12,10 +12,10 @@ test "an entry has a headword, labels and senses" {
   entry = only_entry("moor|ing [a, b] [usu. ~~s]: a place\n  1. [c]\n\t1.1 a ~ that ~s: yes\n")
   expect entry.name == Name { spelling: "mooring" }
   expect entry.outline.senses[[]]
-    == Sense { line: 1, labels: ["a", "b", "usu. moorings"], text: "a place" }
-  expect entry.outline.senses[[1]] == Sense { line: 2, labels: ["c"], text: "" }
+    == Sense { line: 1, labels: ["a", "b", "usu. moorings"], parts: [:words("a place")] }
+  expect entry.outline.senses[[1]] == Sense { line: 2, labels: ["c"], parts: [] }
   expect entry.outline.senses[[1, 1]]
-    == Sense { line: 3, labels: [], text: "a mooring that moors: yes" }
+    == Sense { line: 3, labels: [], parts: [:words("a mooring that moors: yes")] }
 }
 
 test "comments, blank lines, CR LF and a byte order mark are passed over" {
