@@ -4,7 +4,7 @@ import ./names { Name, split_homograph }
 import ./outlines { SenseNumber, read_number }
 import ./symbols { Symbol, enclosed, plain_text, split_before, term, trim }
 
-pub type Part = words(Text) | reference(Reference)
+pub type Part = words(Text) | translation(Text) | reference(Reference)
 
 // This is what was written, so the name may lack its homograph number, or name nothing at all.
 pub data Reference { name: Name, number: SenseNumber }
@@ -18,8 +18,12 @@ pub fn read_definition(symbols: [Symbol], owner: Name) -> List<Part> {
     if enclosed(rest, '<', '>') is some((inside, after)) {
       parts.push(:reference(read_reference(inside, owner)))
       rest = after
+    } else if enclosed(rest, '{', '}') is some((inside, after)) {
+      if trim(inside).is_empty() { fail Mistake.empty_translation }
+      parts.push(:translation(term(inside)))
+      rest = after
     } else {
-      (words, after) = split_before(rest, ['<'])
+      (words, after) = split_before(rest, ['<', '{'])
       parts.push(:words(plain_text(words)))
       rest = after
     }

@@ -4,10 +4,16 @@ import ./glossary { Glossary }
 import ./layout
 import ./mistakes { Problem }
 import ./reader
+import ./reverse_list
+
+const reverse_heading = "\nReverse word list\n-----------------\n"
 
 pub data Rejected { problems: List<Problem> }
 
-pub fn expand(input: [u8]) -> Text {
+pub type Section = entries | reverse
+
+// Returns both sections, unless `only` names one.
+pub fn expand(input: [u8], only: Section? = none) -> Text {
   glossary = read_glossary(input)
   entries = glossary.sorted_entries()
 
@@ -15,7 +21,22 @@ pub fn expand(input: [u8]) -> Text {
   // it.
   reject_any(entries.flat_map(entry => broken_references(glossary, entry)))
 
+  match only {
+    some(:entries) => entries_text(glossary, entries)
+    some(:reverse) => reverse_text(glossary, entries)
+    none => {
+      list = reverse_text(glossary, entries)
+      entries_text(glossary, entries) + if list.is_empty() { "" } else { reverse_heading + list }
+    }
+  }
+}
+
+fn entries_text(glossary: Glossary, entries: [Entry]) -> Text {
   entries.map(entry => layout.entry_text(glossary, entry)).join("\n")
+}
+
+fn reverse_text(glossary: Glossary, entries: [Entry]) -> Text {
+  layout.reverse_text(glossary, reverse_list.links(entries))
 }
 
 fn read_glossary(input: [u8]) -> Glossary {

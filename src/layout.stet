@@ -1,9 +1,11 @@
-// How full entries look on the page. Every reference in the glossary has to resolve.
+// How full entries and the reverse list look on the page. Every reference in the glossary has to
+// resolve.
 import ./definitions { Reference }
 import ./entries { Entry }
 import ./glossary { Glossary }
 import ./names { Name }
 import ./outlines { Sense, dotted }
+import ./reverse_list { Link }
 
 // Each sense has a line, which is indented by its depth and shows every label that covers it.
 pub fn entry_text(glossary: Glossary, entry: Entry) -> Text {
@@ -30,11 +32,22 @@ pub fn entry_text(glossary: Glossary, entry: Entry) -> Text {
   text
 }
 
+// Each translation has a line, which lists its senses and the labels that cover them.
+pub fn reverse_text(glossary: Glossary, links: [Link]) -> Text {
+  var text = ""
+  for group in links.chunks_by(link => link.translation) {
+    places = group.map(link => labeled_place(target(glossary, link.source), link.source.number))
+    text.add("{group[0].translation} → {places.join("; ")}\n")
+  }
+
+  text
+}
+
 fn definition_text(glossary: Glossary, sense: Sense) -> Text {
   var text = ""
   for part in sense.parts {
     match part {
-      :words(words) => text.add(words)
+      :words(words) | :translation(words) => text.add(words)
       :reference(reference) =>
         text.add(place_text(target(glossary, reference).name, reference.number))
     }

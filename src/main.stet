@@ -1,15 +1,19 @@
-// expand-entries [FILE]
+// expand-entries [FILE] [--only entries|reverse]
 //
-// Reads a glossary from the named file or standard input, and prints it in full.
+// Reads a glossary from the named file or standard input, and prints its full entries and its
+// reverse word list.
 import cli
 import io
 import system
 import ./expander
 
 // Expands a glossary's compact entries. Reads standard input if there's no FILE.
-data Options { file: cli.FileOrDash? }
+data Options {
+  file: cli.FileOrDash?,
+  only: expander.Section?,  // print just the entries, or just the reverse word list
+}
 
-Options is cli.Cli { file as "FILE" }
+Options is cli.Cli { file as "FILE", only as "--only" }
 
 fn main() -> u8 {
   options = cli.read<Options>("expand-entries") catch e { return cli.report(e) }
@@ -17,7 +21,7 @@ fn main() -> u8 {
     return io.report(2, "expand-entries: {e}")
   }
 
-  output = expander.expand(input) catch rejected {
+  output = expander.expand(input, options.only) catch rejected {
     source = options.file?.text() else "-"
     for problem in rejected.problems {
       Log.line(system.unquoted_line("{source}:{problem.line}: {problem.mistake.message()}"))

@@ -34,6 +34,18 @@ test "a glossary is read from a file or from standard input" with scenarios {
   })
 }
 
+test "the reverse word list follows the entries, and --only picks either" with scenarios {
+  input = `aft: {arrière}`
+  entry = "aft\n  arrière\n"
+  list = "arrière → aft\n"
+  with_tool(() => {
+    expect run_command("", input: input)
+      == CommandResult { stdout: "{entry}\nReverse word list\n-----------------\n{list}" }
+    expect run_command("--only entries", input: input) == CommandResult { stdout: entry }
+    expect run_command("--only reverse", input: input) == CommandResult { stdout: list }
+  })
+}
+
 test "mistakes are listed with their lines, and nothing is printed" with scenarios {
   stderr = """
     bad:2: sense 2 is out of order: expected 1

@@ -11,6 +11,7 @@ pub type Mistake =
   | out_of_order(found: Text, expected: Text)
   | unclosed(Char)
   | empty_label
+  | empty_translation
   | misplaced_label
   | missing_colon
   | no_headword_yet
@@ -39,6 +40,7 @@ pub fn Mistake.message(self) -> Text {
     :out_of_order(found, expected) => "sense {found} is out of order: expected {expected}"
     :unclosed(mark) => "{mark} is never closed"
     :empty_label => "a label is empty"
+    :empty_translation => "a translation is empty"
     :misplaced_label => "a label goes right after its headword or sense number"
     :missing_colon => "expected a colon between the headword's labels and its definition"
     :no_headword_yet => "this line is indented, but there's no headword above it"

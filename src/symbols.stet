@@ -59,7 +59,7 @@ pub fn characters(symbols: [Symbol]) -> List<Char> {
 
 pub fn plain_text(symbols: [Symbol]) -> Text { Text.from_chars(characters(symbols)) }
 
-// Returns a headword or a label in the form in which it's compared. An accented letter can be typed
+// Returns a headword, a label or a translation as it's compared. An accented letter can be typed
 // as one character or two, and both are the same spelling.
 pub fn term(symbols: [Symbol]) -> Text { unicode.nfc(plain_text(trim(symbols))) }
 
