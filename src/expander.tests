@@ -174,3 +174,42 @@ test "a translation is plain words between braces" {
   expect problems(`aft: {a`) == [`1: { is never closed`]
   expect problems(`aft: {a {b}}`) == [`1: { doesn't belong here (write \{ for the plain character)`]
 }
+
+const example: [u8] = embed "../examples/boating.txt"
+
+table Damage      | byte: u8 {
+  tilde           | '~'
+  bar             | '|'
+  caret           | '^'
+  hash            | '#'
+  plus            | '+'
+  colon           | ':'
+  backslash       | '\\'
+  open_label      | '['
+  close_label     | ']'
+  open_brace      | '{'
+  open_reference  | '<'
+  close_reference | '>'
+  digit           | '1'
+  space           | ' '
+  newline         | '\n'
+  not_utf8        | 0xff
+}
+
+test "a damaged glossary is expanded with no tilde left, or refused with its lines" (
+  edits: List<(u16, Damage?)>,
+) {
+  var input = copy example
+  for (position, damage) in edits.first_items(3) {
+    at = Int(position) % input.size
+    if damage is some(chosen) { input[at] = chosen.byte } else { _ = input.remove(at) }
+  }
+
+  output = expand(input) catch rejected {
+    expect not rejected.problems.is_empty()
+    expect rejected.problems.all(problem => 1 <= problem.line <= input.split('\n').count())
+    return
+  }
+
+  expect not output.has('~') or input.contains(`\~`)
+}
