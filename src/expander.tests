@@ -213,3 +213,7 @@ test "a damaged glossary is expanded with no tilde left, or refused with its lin
 
   expect not output.has('~') or input.contains(`\~`)
 }
+
+const example_expanded: [u8] = embed "../examples/boating.expanded.txt"
+
+expect expand(example).bytes == example_expanded

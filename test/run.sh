@@ -28,3 +28,11 @@ expect_text err 'no such file or folder'
 
 expect_exit 0 "$PROGRAM" --help
 expect_text out usage
+
+printf 'bow^1: front\nbow^2: knot\naft: not the <bow>\n' > in
+expect_exit 1 "$PROGRAM" in
+expect_text err 'in:3: the reference could mean bow^1 or bow^2'
+diff /dev/null out
+
+printf 'aft: {arrière}\n' | "$PROGRAM" --only reverse > out
+expect_text out 'arrière → aft'
