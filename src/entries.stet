@@ -17,6 +17,15 @@ pub fn Entry.new(take name: Name, take head: Sense) -> Entry {
 // Makes the entry of a derived form. It stands beneath the headword's line and beside the numbered
 // senses, so only that line's labels cover it.
 pub fn Entry.derive(edit self, take name: Name, take head: Sense) -> Entry {
+  claim every label: Text {
+    result.outline.inherited.has(label)
+      == (@outline.inherited.has(label)
+        or (@outline.senses.get([]) is some(line) and line.labels.has(label)))
+  }
+
+  // The form's own labels don't reach back to its headword.
+  claim identical(@outline, old @outline)
+
   @derived.push(name)
   Entry { line: head.line, name, outline: Outline(@outline.labels([]), head), origin: @name }
 }

@@ -51,8 +51,29 @@ fn Outline.describe_expected(self) -> Text {
 
 // Returns the labels that cover a sense, outermost first.
 pub fn Outline.labels(self, number: [Int]) -> Set<Text> {
+  // A label applies to its own sense and those beneath it.
+  claim every owner, sense in @senses {
+    if owner.is_prefix_of(number) {
+      every label in sense.labels { result.has(label) }
+    }
+  }
+
+  claim every label in @inherited { result.has(label) }
+
+  // No label comes from anywhere else, such as a neighbor or a sense beneath this one.
+  claim every label in result {
+    @inherited.has(label)
+      or any owner, sense in @senses { owner.is_prefix_of(number) and sense.labels.has(label) }
+  }
+
   var labels = copy @inherited
   for depth in 0..number.size + 1 {
+    invariant every owner, sense in @senses {
+      if owner.is_prefix_of(number) and owner.size < depth {
+        every label in sense.labels { labels.has(label) }
+      }
+    }
+
     if @senses.get(number[..depth]) is some(above) { labels.extend(above.labels) }
   }
 

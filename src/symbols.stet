@@ -49,12 +49,19 @@ pub fn trim(symbols: [Symbol]) -> [Symbol] {
 
 // Returns the characters of symbols that should hold no more notation, and refuses any that do.
 pub fn characters(symbols: [Symbol]) -> List<Char> {
+  claim if succeeds { spells(symbols, result) }
+
   symbols.map(symbol => match symbol {
     :typed(char) if char is '[' | ']' | '{' | '}' | '<' | '>' | '|' | '^' =>
       fail Mistake.stray_mark(char)
     :typed(char) | :literal(char) => char
     :tilde | :double_tilde => fail Mistake.stray_mark('~')
   })
+}
+
+pub spec fn spells(symbols: [Symbol], chars: [Char]) -> Bool {
+  symbols.size == chars.size
+    and every at, char in chars { symbols[at] == :typed(char) or symbols[at] == :literal(char) }
 }
 
 pub fn plain_text(symbols: [Symbol]) -> Text { Text.from_chars(characters(symbols)) }

@@ -1,13 +1,22 @@
 // What a tilde stands for.
 import unicode
 import ./mistakes { Mistake }
-import ./symbols { Symbol, characters }
+import ./symbols { Symbol, characters, spells }
 
 // The word that's in scope. Without a bar, all of it is the stem.
 pub data Headword { stem: List<Char>, ending: List<Char> }
 
 // Reads a headword such as `navigat|e`.
 pub fn read_headword(written: [Symbol]) -> Headword {
+  // The stem is exactly what's before the bar, and the ending is what's after it.
+  claim if succeeds {
+    if written.find(:typed('|')) is some(bar) {
+      spells(written[..bar], result.stem) and spells(written[bar + 1..], result.ending)
+    } else {
+      spells(written, result.stem) and result.ending.is_empty()
+    }
+  }
+
   if written.is_empty() { fail Mistake.empty_headword }
   bar = written.find(:typed('|')) else return Headword { stem: characters(written), ending: [] }
 
@@ -24,6 +33,13 @@ pub fn Headword.spelling(self) -> Text { Text.from_chars(@stem + @ending) }
 
 // Replaces each tilde. What goes in is literal, so a headword can't bring notation into the line.
 pub fn Headword.expand(self, line: [Symbol]) -> List<Symbol> {
+  claim result == range_list(0, line.size).flat_map(at => meaning(self, line, at))
+
+  // No tilde is left, and no notation appears that wasn't in the line.
+  claim every symbol in result {
+    symbol is :literal(_) or (symbol is :typed(_) and line.has(symbol))
+  }
+
   var expanded = List<Symbol>()
   for at, symbol in line {
     match symbol {
@@ -35,6 +51,16 @@ pub fn Headword.expand(self, line: [Symbol]) -> List<Symbol> {
   }
 
   expanded
+}
+
+// What the symbol at a position stands for.
+spec fn meaning(headword: Headword, line: [Symbol], at: Int) -> [Symbol] {
+  symbol = line.get(at) else return []
+  if symbol is :typed(_) | :literal(_) { return [symbol] }
+
+  stem = headword.stem.map(char => Symbol.literal(char))
+  is_derived = symbol is :tilde and line.get(at + 1) is some(next) and begins_ending(next)
+  if is_derived { stem } else { stem + headword.ending.map(char => Symbol.literal(char)) }
 }
 
 // A bar counts, for a derived form such as `~|ion` that keeps its headword's stem.
