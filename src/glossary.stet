@@ -6,6 +6,22 @@ import ./names { Name }
 import ./outlines { dotted }
 
 pub type Glossary { pub readonly by_spelling: Map<Text, List<Entry>> }
+  claim every spelling, homographs in @by_spelling {
+    every entry in homographs { entry.name.spelling == spelling }
+  }
+
+  // Words that share a spelling each have a number, and no two have the same one.
+  claim every _, homographs in @by_spelling {
+    every i, a in homographs {
+      every j, b in homographs {
+        i == j or (a.name.homograph is not none and a.name.homograph != b.name.homograph)
+      }
+    }
+  }
+
+spec fn Glossary.spelled(self, spelling: Text) -> [Entry] {
+  if @by_spelling.get(spelling) is some(homographs) { homographs } else { [] }
+}
 
 pub fn Glossary.new() -> Glossary { Glossary { by_spelling: Map() } }
 
@@ -15,6 +31,18 @@ fn are_distinct(a: Name, b: Name) -> Bool {
 }
 
 pub fn Glossary.add(edit self, take entry: Entry) {
+  spec name = (old entry).name
+  spec before = (old self).spelled(name.spelling)
+  claim fails == any other in before {
+    name.homograph is none or other.name.homograph is none or other.name == name
+  }
+
+  // The entry is added whole, and none is replaced or merged with it.
+  claim identical(@spelled(name.spelling), if succeeds { before + [old entry] } else { before })
+  claim every other: Text {
+    other == name.spelling or identical(@spelled(other), (old self).spelled(other))
+  }
+
   edit homographs = @by_spelling.get_or_insert(entry.name.spelling, [])
   if homographs.first_where(other => not are_distinct(other.name, entry.name)) is some(rival) {
     fail Mistake.same_name(entry.name.spelling, rival.line)
@@ -23,9 +51,36 @@ pub fn Glossary.add(edit self, take entry: Entry) {
   homographs.push(entry)
 }
 
+spec fn fits(written: Name, name: Name) -> Bool {
+  written.spelling == name.spelling
+    and (written.homograph is none or written.homograph == name.homograph)
+}
+
 // Returns the entry that holds the sense. A reference may leave out the homograph number only if no
 // other entry has its spelling.
 pub fn Glossary.resolve(self, reference: Reference) -> read Entry {
+  spec candidates = @spelled(reference.name.spelling)
+
+  // It succeeds exactly when one entry fits the name, and that entry has the sense.
+  claim succeeds == any i, entry in candidates {
+    fits(reference.name, entry.name)
+      and entry.outline.senses.has(reference.number)
+      and every j, other in candidates { i == j or not fits(reference.name, other.name) }
+  }
+
+  claim if succeeds {
+    fits(reference.name, result.name) and result.outline.senses.has(reference.number)
+  }
+
+  // It never picks between words: any entry that the reference could mean is the one returned.
+  claim if succeeds {
+    every _, homographs in @by_spelling {
+      every entry in homographs {
+        if fits(reference.name, entry.name) { identical(entry, result) }
+      }
+    }
+  }
+
   name = reference.name
   homographs = @by_spelling.get(name.spelling) else fail Mistake.unknown_entry(name.typed())
   if name.homograph is none and homographs.size > 1 {
