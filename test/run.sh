@@ -36,3 +36,8 @@ diff /dev/null out
 
 printf 'aft: {arrière}\n' | "$PROGRAM" --only reverse > out
 expect_text out 'arrière → aft'
+
+if [ -w /dev/full ]; then
+  printf 'aft: back\n' > in
+  expect_exit 3 sh -c '"$PROGRAM" in > /dev/full'
+fi
