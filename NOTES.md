@@ -18,3 +18,26 @@ SPEC.md gives no notation, so README.md defines one. These choices in it are wor
 4. A reference leads to the very sense that it names. If it could mean two words, or none, I'm told.
 5. Every translation that I marked leads back to its own headword and sense, and to no other.
 6. If my glossary has a mistake, I'm told its line, and get no half-right dictionary.
+
+## Other rules
+- Entries and translations are sorted letter by letter, ignoring case, accents, spaces and
+  punctuation, with œ as oe and æ as ae. No language's own alphabet is used. Homographs are in the
+  order of their numbers.
+- Case and accents count in a spelling, so `<Bow>` doesn't find "bow". An accent typed as one
+  character or as two is the same.
+- Homograph numbers may have gaps, and a word may have one though no other shares its spelling.
+- A headword that ends in a superscript digit is refused, since it would look like a homograph.
+  `m\²` is allowed.
+- A tilde in a reference is only a spelling, so in a homograph, write `<#2>` or `<~^1 #2>`.
+- Labels are shown outermost first, and once each. A tilde in a label is expanded where it's written.
+- A label in the middle of a definition is refused, since it's not clear what it would cover.
+- A sense needs a definition or a sense beneath it. Its number may end with a period.
+- An unindented line that begins with `+`, or with what would be the next sense's number, is refused
+  as a slip. Other headwords may begin with a number.
+- Beneath a sense, each reference quotes its target's definition, if it has one. Quotes go one level
+  deep, so references may form a circle, and that isn't reported.
+- A translation that one sense marks twice is listed once. With no translations, the reverse list
+  and its heading are left out.
+- Runs of spaces and tabs become one space. Other control characters are refused.
+- Only the first mistake of notation under each headword is reported, and only the first line that
+  isn't UTF-8. References are checked once there's no other mistake.
