@@ -175,6 +175,29 @@ test "a translation is plain words between braces" {
   expect problems(`aft: {a {b}}`) == [`1: { doesn't belong here (write \{ for the plain character)`]
 }
 
+test "an escaped mark doesn't end a headword, a label, a translation or a reference" {
+  expect expand(`a\:b\[c\^2: x`) == "a:b[c^2\n  x\n"
+  expect expand(`aft [a\]b]: \<x\> \{y\} \[z\]`) == "aft [a]b]\n  <x> \{y} [z]\n"
+  expect reverse_of([`aft: {a\}b}`]) == ["a}b → aft"]
+  expect expand(`C#\>: see <C\#\>>`) == "C#>\n  see C#>\n    → C#>: see C#>\n"
+}
+
+test "an escaped comma stays inside its label" {
+  expect expand(`aft [a\, b, a]: x`) == "aft [a, b, a]\n  x\n"
+}
+
+test "a mark that a tilde brings is an ordinary character" {
+  expect expand(`a,b\]\}#\> [~, a]: {~} <~>`, only: :entries)
+    == "a,b]}#> [a,b]}#>, a]\n  a,b]}#> a,b]}#>\n    → a,b]}#> [a,b]}#>, a]: a,b]}#> a,b]}#>\n"
+}
+
+test "a reference or a label matches however its accent was typed" {
+  first = each("étai", "e\u{301}tai")
+  second = each("étai", "e\u{301}tai")
+  expect expand("{first} [{first}]\n  1 [{second}] see <{second}>")
+    == "étai [étai]\n  1 [étai] see étai\n"
+}
+
 const example: [u8] = embed "../examples/boating.txt"
 
 table Damage      | byte: u8 {

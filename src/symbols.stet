@@ -72,12 +72,26 @@ pub fn term(symbols: [Symbol]) -> Text { unicode.nfc(plain_text(trim(symbols))) 
 
 // Splits before the first of some marks. If there's none, the second part is empty.
 pub fn split_before(symbols: [Symbol], marks: [Char]) -> ([Symbol], [Symbol]) {
+  // Nothing is lost, and the split is at the first mark that was typed, never at an escaped one.
+  claim result.0 + result.1 == symbols
+  claim every mark in marks { not result.0.has(:typed(mark)) }
+  claim result.1.is_empty() or any mark in marks { result.1[0] == :typed(mark) }
+
   at = symbols.find_where(symbol => symbol is :typed(char) and marks.has(char)) else symbols.size
   (symbols[..at], symbols[at..])
 }
 
 // If the symbols begin with `open`, returns what's between it and `close`, and what follows.
 pub fn enclosed(symbols: [Symbol], open: Char, close: Char) -> ([Symbol], [Symbol])? {
+  // Only a typed bracket opens, and only the first typed bracket after it closes.
+  spec is_opened = symbols.size > 0 and symbols[0] == :typed(open)
+  claim fails == (is_opened and not symbols[1..].has(:typed(close)))
+  claim if succeeds { (result is not none) == is_opened }
+  claim if succeeds and result is some((between, after)) {
+    symbols == [Symbol.typed(open)] + between + [Symbol.typed(close)] + after
+      and not between.has(:typed(close))
+  }
+
   inside = try symbols.strip_prefix([Symbol.typed(open)])
   end = inside.find(:typed(close)) else fail Mistake.unclosed(open)
   (inside[..end], inside[end + 1..])
