@@ -3,17 +3,49 @@
 import ./expander
 
 // There are few of each thing, so that they often meet.
-table Word | written: Str | whole: Str | stem: Str {
-  bow      | "bow"        | "bow"      | "bow"
-  moor     | "moor"       | "moor"     | "moor"
-  mooring  | "moor|ing"   | "mooring"  | "moor"
-  sail     | "sa|il"      | "sail"     | "sa"
+table Word   | written: Str                  | whole: Str       | stem: Str {
+  bow        | "bow"                         | "bow"            | "bow"
+  moor       | "moor"                        | "moor"           | "moor"
+  mooring    | "moor|ing"                    | "mooring"        | "moor"
+  sail       | "sa|il"                       | "sail"           | "sa"
+  stay       | "éta|i"                       | "étai"           | "éta"
+  split_stay | "e\u{301}t|ai"                | "e\u{301}tai"    | "e\u{301}t"
+  anchor     | "якор|ь"                      | "якорь"          | "якор"
+  marks      | `\#c\:\[,\|\]|\~\^\{\}\<\>\\` | `#c:[,|]~^{}<>\` | `#c:[,|]`
 }
 
-type Label = dated | rowing | slang
-type Foreign = amarre | proue | voile
-type Piece = tilde | with_ending | double_tilde | translation(Foreign) | reference(u8)
-data Content { labels: [Label?; 2], pieces: [Piece?; 2] }
+// Each of these can be a label, a translation or plain words.
+type Phrase = plain | composed | decomposed | escaped | tilde | with_ending | double_tilde
+
+type Piece = words(Phrase) | translation(Phrase) | reference(u8, Style)
+type Style = shortest | spelled_out | decomposed | with_tilde
+data Content { labels: [Phrase?; 2], pieces: [Piece?; 2], shares_brackets: Bool }
+
+const all_marks = `p,]}>[{<:#^|~\`
+
+fn escape(text: Str) -> Text {
+  text.char_list().map(c => if all_marks[1..].contains("{c}") { "\\{c}" } else { "{c}" }).join("")
+}
+
+fn compose(text: Str) -> Text { text.replace("e\u{301}", "é") }
+
+// This is alphabetical order, for the few characters that are generated.
+fn order(text: Str) -> (Text, Text) {
+  chars = text.replace("é", "e").replace("É", "e").replace("œ", "oe").char_list()
+  (Text.from_chars(chars.filter(c => c is 'a'..='z' | 'а'..='я')), text)
+}
+
+fn Phrase.written(self) -> Text {
+  match self {
+    :plain => "Écoute"
+    :composed => "nœud serré"
+    :decomposed => "nœud \t serre\u{301}"
+    :escaped => escape(all_marks)
+    :tilde => "~"
+    :with_ending => "⁓ées"
+    :double_tilde => "~~s"
+  }
+}
 
 // A sense climbs some levels from the place beneath the latest one.
 type Step = headword(Word) | derived_form | sense(climb: Climb) | subsense
@@ -74,61 +106,88 @@ fn rows_of(steps: [(Step, Content)]) -> List<Row> {
 
 fn Row.dotted(self) -> Text { @number.map(part => "{part}").join(".") }
 
-fn Row.own_labels(self) -> List<Text> {
-  @content.labels.filter_map(label => label.map(it => "{it.name}"))
+fn Row.spelling(self) -> Text { compose(@whole) }
+
+// What a phrase says when it's written in this row.
+fn Row.says(self, phrase: Phrase) -> Text {
+  match phrase {
+    :plain => "Écoute"
+    :composed => "nœud serré"
+    :decomposed => "nœud serre\u{301}"
+    :escaped => all_marks
+    :tilde => @whole
+    :with_ending => @stem + "ées"
+    :double_tilde => @whole + "s"
+  }
 }
 
+fn Row.own_labels(self) -> List<Phrase> { @content.labels.filter_map(label => label) }
+
 fn Row.pieces(self) -> List<Piece> { @content.pieces.filter_map(piece => piece) }
+
+fn Row.translations(self) -> List<Text> {
+  @pieces().filter_map(piece => {
+    :translation(phrase) = piece else return none
+    compose(@says(phrase))
+  })
+}
 
 data Model { rows: List<Row> }
 
 // Homographs are numbered from the last to the first, so that the output has to reorder them.
 fn Model.homograph(self, row: Row) -> Int? {
-  if @rows.count(other => other.number.is_empty() and other.whole == row.whole) == 1 { return none }
-  @rows[row.entry..].count(other => other.number.is_empty() and other.whole == row.whole)
+  is_namesake = @rows.map(other => other.number.is_empty() and other.spelling() == row.spelling())
+  if is_namesake.count(it => it) == 1 { return none }
+  is_namesake[row.entry..].count(it => it)
 }
 
 fn Model.caret(self, row: Row) -> Text { @homograph(row).map(n => "^{n}") else "" }
 fn Model.target(self, pick: u8) -> Row { @rows[Int(pick) % @rows.size] }
 
-fn Model.input(self) -> Text {
-  var text = ""
-  for row in @rows {
-    labels = row.own_labels().map(label => " [{label}]").join("")
-    text += if row.number.is_empty() {
-      "{row.written}{@caret(row)}{labels}: x"
-    } else {
-      "  {row.dotted()}{labels} x"
-    }
+fn Model.reference(self, row: Row, target: Row, style: Style) -> Text {
+  sense = if target.number.is_empty() { "" } else { " #{target.dotted()}" }
+  if style is :shortest and target.entry == row.entry and sense != "" { return "<{sense}>" }
 
-    for piece in row.pieces() {
-      text += match piece {
-        :tilde => " ~"
-        :with_ending => " ~ed"
-        :double_tilde => " ~~s"
-        :translation(foreign) => " \{{foreign.name}}"
-        :reference(pick) => {
-          target = @target(pick)
-          sense = if target.number.is_empty() { "" } else { " #{target.dotted()}" }
-          if target.entry == row.entry and sense != "" {
-            " <{sense}>"
-          } else {
-            " <{target.whole}{@caret(target)}{sense}>"
-          }
-        }
-      }
-    }
+  word = if style is :with_tilde and target.spelling() == row.spelling() {
+    "~"
+  } else if style is :with_tilde and target.whole == row.stem + "ing" {
+    "~ing"
+  } else if style is :decomposed {
+    escape(target.whole).replace("é", "e\u{301}")
+  } else {
+    escape(target.spelling())
+  }
 
-    text += "\n"
+  "<{word}{@caret(target)}{sense}>"
+}
+
+fn Model.line(self, row: Row) -> Text {
+  separator = if row.content.shares_brackets { ", " } else { "] [" }
+  list = row.own_labels().map(label => label.written()).join(separator)
+  labels = if list == "" { "" } else { " [{list}]" }
+  var text = if row.number.is_empty() {
+    "{row.written}{@caret(row)}{labels}: x"
+  } else {
+    "  {row.dotted()}{labels} x"
+  }
+
+  for piece in row.pieces() {
+    text += match piece {
+      :words(phrase) => " {phrase.written()}"
+      :translation(phrase) => " \{{phrase.written()}}"
+      :reference(pick, style) => " {@reference(row, @target(pick), style)}"
+    }
   }
 
   text
 }
 
+fn Model.input(self) -> Text { @rows.map(row => @line(row) + "\n").join("") }
+
 fn Model.name(self, row: Row) -> Text {
   var raised = @caret(row).replace("^", "")
   for digit, char in "⁰¹²³⁴⁵⁶⁷⁸⁹".char_list() { raised = raised.replace("{digit}", "{char}") }
-  row.whole + raised
+  row.spelling() + raised
 }
 
 fn Model.place(self, row: Row) -> Text {
@@ -137,7 +196,7 @@ fn Model.place(self, row: Row) -> Text {
 
 fn Model.covering(self, row: Row) -> List<Text> {
   var labels: List<Text> = if row.above is some(above) { @covering(@rows[above]) } else { [] }
-  for label in row.own_labels() { labels.push_unique(label) }
+  for label in row.own_labels() { labels.push_unique(compose(row.says(label))) }
   labels
 }
 
@@ -149,11 +208,9 @@ fn Model.definition(self, row: Row) -> Text {
   "x"
     + row.pieces()
       .map(piece => match piece {
-        :tilde => " {row.whole}"
-        :with_ending => " {row.stem}ed"
-        :double_tilde => " {row.whole}s"
-        :translation(foreign) => " {foreign.name}"
-        :reference(pick) => " {@place(@target(pick))}"
+        :words(phrase) => " {row.says(phrase)}"
+        :translation(phrase) => " {compose(row.says(phrase))}"
+        :reference(pick, _) => " {@place(@target(pick))}"
       })
       .join("")
 }
@@ -169,7 +226,7 @@ fn Model.sense(self, row: Row) -> Text {
     }
   )
   for piece in row.pieces() {
-    :reference(pick) = piece else continue
+    :reference(pick, _) = piece else continue
     target = @target(pick)
     lines.push_unique("{indent}  → {@place(target)}{@labels(target)}: {@definition(target)}\n")
   }
@@ -189,12 +246,12 @@ fn Model.entry(self, head: Row) -> Text {
 }
 
 fn Model.output(self) -> Text {
-  sorted = @rows.sorted_by(row => (row.whole, @homograph(row) else 0))
+  sorted = @rows.sorted_by(row => (order(row.spelling()), @homograph(row) else 0))
   var list = ""
-  for foreign in Foreign.all {
-    sources = sorted.filter(row => row.pieces().has(:translation(foreign)))
-    places = sources.map(row => @place(row) + @labels(row)).join("; ")
-    if places != "" { list += "{foreign.name} → {places}\n" }
+  translations = Set.of(@rows.flat_map(row => row.translations())).keys()
+  for translation in translations.sorted_by(it => order(it)) {
+    sources = sorted.filter(row => row.translations().has(translation))
+    list += "{translation} → {sources.map(row => @place(row) + @labels(row)).join("; ")}\n"
   }
 
   sorted.filter(row => row.number.is_empty()).map(row => @entry(row)).join("\n")
