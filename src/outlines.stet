@@ -24,15 +24,15 @@ pub fn Outline.new(take inherited: Set<Text>, take head: Sense) -> Outline {
 }
 
 // The next sense is the first one beneath the latest, or the one after it or after any above it.
-pub fn Outline.expects(self, number: [Int]) -> Bool {
+pub fn is_next(number: [Int], latest: [Int]) -> Bool {
   last = number.last() else return false
   depth = number.size - 1
-  @latest.starts_with(number[..depth])
-    and last == if depth == @latest.size { 1 } else { @latest[depth] + 1 }
+  latest.starts_with(number[..depth])
+    and last == if depth == latest.size { 1 } else { latest[depth] + 1 }
 }
 
 pub fn Outline.add(edit self, number: [Int], take sense: Sense) {
-  if not @expects(number) {
+  if not is_next(number, @latest) {
     fail Mistake.out_of_order(dotted(number), @describe_expected())
   }
 

@@ -4,7 +4,7 @@ import ./definitions { read_definition }
 import ./entries { Entry }
 import ./mistakes { Mistake, Problem }
 import ./names { Name, split_homograph }
-import ./outlines { Outline, Sense, SenseNumber, read_number }
+import ./outlines { Outline, Sense, SenseNumber, is_next, read_number }
 import ./symbols { Symbol, enclosed, scan, split_before, term, trim }
 import ./tildes { Headword, read_headword }
 
@@ -22,9 +22,8 @@ pub fn read(input: [u8]) -> Reading {
   var reading = Reading {}, start = 0
   while start < lines.size {
     end = start + 1 + indented_count(lines[start + 1..])
-    reading.entries.append(
-      read_block(lines[start], lines[start + 1..end], reading.entries.last())
-    ) catch problem {
+    above = lines[..start].last()
+    reading.entries.append(read_block(lines[start], lines[start + 1..end], above)) catch problem {
       reading.problems.push(problem)
     }
 
@@ -75,8 +74,8 @@ fn Line.symbols(self, skipped: Int) -> List<Symbol> {
 
 // Reads a headword's line and the indented lines beneath it. Returns its entry, and then one for
 // each derived form.
-fn read_block(first: Line, indented: [Line], previous: read Entry?) -> List<Entry> {
-  var main = on_line(first, () => read_main(first, previous)), forms = List<Draft>()
+fn read_block(first: Line, indented: [Line], above: read Line?) -> List<Entry> {
+  var main = on_line(first, () => read_main(first, above)), forms = List<Draft>()
   for line in indented {
     on_line(line, () => {
       if line.is_derived_form() {
@@ -98,16 +97,25 @@ fn on_line<T>(line: Line, step: fn() -> T fails Mistake) -> T {
   step() catch mistake { fail Problem { line: line.number, mistake } }
 }
 
-// A headword may begin with a number, as "12 metre" does, but not with the next sense's.
-fn continues(line: Line, entry: Entry) -> Bool {
-  line.is_derived_form()
-    or (read_number(line.first_word()) is some(number) and entry.outline.expects(number))
+// A headword may begin with a number, as "12 metre" does, but not with the next sense's. This goes
+// by the line above and not by its entry, which is missing if it has a mistake.
+fn lacks_indent(line: Line, above: read Line?) -> Bool {
+  if line.is_derived_form() { return true }
+  number = read_number(line.first_word()) else return false
+  previous = above else return false
+  latest: SenseNumber = if previous.is_indented() {
+    read_number(previous.first_word()) else []
+  } else {
+    []
+  }
+
+  is_next(number, latest)
 }
 
 // Reads `headword^2 [labels]: definition`, where only the headword is required.
-fn read_main(line: Line, previous: read Entry?) -> Draft {
+fn read_main(line: Line, above: read Line?) -> Draft {
   if line.is_indented() { fail Mistake.no_headword_yet }
-  if previous is some(entry) and continues(line, entry) { fail Mistake.unindented_sense }
+  if lacks_indent(line, above) { fail Mistake.unindented_sense }
 
   symbols = line.symbols(0)
   (written, rest) = split_before(symbols, ['[', ':'])

@@ -29,6 +29,20 @@ test "a headword can begin with a number, unless it would be the next sense" {
   expect problems("aft\n  1 back\n2 rear: end") == [(3, :unindented_sense)]
 }
 
+test "an unindented derived form is refused, even with no good entry above it" {
+  expect problems("+ rower: one who rows") == [(1, :unindented_sense)]
+  expect problems("row: ]\n+ rower: one who rows")
+    == [(1, :stray_mark(']')), (2, :unindented_sense)]
+}
+
+test "the line above says which sense is next, even if its entry has a mistake" {
+  expect problems("aft\n  1 back\nbow: ]\n2 stroke: an engine") == [(3, :stray_mark(']'))]
+  expect problems("bow\n  1 ]\n2 rower: x") == [(2, :stray_mark(']')), (3, :unindented_sense)]
+  expect problems("aft\n1 back: x") == [(1, :undefined), (2, :unindented_sense)]
+  expect problems("1 design: a class\n420 dinghy: a boat\n421 yawl: a boat") == []
+  expect problems("row\n  1 to ~\n  + ~er\n2 stroke: an engine") == []
+}
+
 test "each mistake is reported with its line" {
   expect problems("  1 back") == [(1, :no_headword_yet)]
   expect problems("aft\n  back") == [(2, :not_a_sense)]
