@@ -5,7 +5,7 @@ import ./entries { Entry }
 import ./mistakes { Mistake, Problem }
 import ./names { Name, split_homograph }
 import ./outlines { Outline, Sense, SenseNumber, is_next, read_number }
-import ./symbols { Symbol, enclosed, scan, split_before, term, trim }
+import ./symbols { Symbol, enclosed, is_control, scan, split_before, term, trim }
 import ./tildes { Headword, read_headword }
 
 pub data Reading { entries: List<Entry> = [], problems: List<Problem> = [] }
@@ -19,7 +19,7 @@ type Draft { entry: Entry, headword: Headword }
 pub fn read(input: [u8]) -> Reading {
   text = input.utf8() else return Reading { problems: encoding_problems(input) }
   lines = content_lines(text)
-  var reading = Reading {}, start = 0
+  var reading = Reading { problems: comment_problems(text) }, start = 0
   while start < lines.size {
     end = start + 1 + indented_count(lines[start + 1..])
     above = lines[..start].last()
@@ -39,14 +39,30 @@ fn encoding_problems(input: [u8]) -> List<Problem> {
   [Problem { line: at + 1, mistake: :not_utf8 }]
 }
 
-// Leaves out blank lines and comments.
+fn is_blank_or_comment(line: Str) -> Bool {
+  content = unicode.trim(line)
+  content == "" or content.starts_with("#")
+}
+
+// Even a comment can't have a control character. An editor may show a lone CR as the end of the
+// line, and then the entries after it would be lost unseen.
+fn comment_problems(text: Str) -> List<Problem> {
+  var problems = List<Problem>()
+  for at, line in text.lines() {
+    if is_blank_or_comment(line) and has_control(line) {
+      problems.push(Problem { line: at + 1, mistake: :control_character })
+    }
+  }
+
+  problems
+}
+
+fn has_control(text: Str) -> Bool { text.chars.any(char => is_control(char)) }
+
 fn content_lines(text: Str) -> List<Line> {
   var lines = List<Line>()
   for at, line in text.lines() {
-    content = unicode.trim(line)
-    if content != "" and not content.starts_with("#") {
-      lines.push(Line { number: at + 1, text: line })
-    }
+    if not is_blank_or_comment(line) { lines.push(Line { number: at + 1, text: line }) }
   }
 
   lines
@@ -68,7 +84,8 @@ fn Line.is_derived_form(self) -> Bool { @first_word().starts_with("+") }
 
 // Returns what follows the indent and the first `skipped` bytes.
 fn Line.symbols(self, skipped: Int) -> List<Symbol> {
-  (_, content) = unicode.split_prefix_where(@text, c => c.is_space())
+  (indent, content) = unicode.split_prefix_where(@text, c => c.is_space())
+  if has_control(indent) { fail Mistake.control_character }
   scan(content[skipped..])
 }
 

@@ -24,6 +24,14 @@ test "comments, blank lines, CR LF and a byte order mark are passed over" {
   expect read("") == Reading {}
 }
 
+test "a control character is refused in a comment, a blank line or an indent too" {
+  expect problems("# glossary\raft: back\rbow: front\r") == [(1, :control_character)]
+  expect problems("aft\n# note\rbow: front\n  1 back") == [(2, :control_character)]
+  expect problems("aft: back\n\u{c}\n") == [(2, :control_character)]
+  expect problems("aft\n\r1 back") == [(2, :control_character)]
+  expect problems("#\tnote\n\t\naft\n\t1 back") == []
+}
+
 test "a headword can begin with a number, unless it would be the next sense" {
   expect problems("aft\n  1 back\n12 metre: a yacht\n\\1 design: a class\n420: a dinghy") == []
   expect problems("aft\n  1 back\n2 rear: end") == [(3, :unindented_sense)]

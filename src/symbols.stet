@@ -13,7 +13,7 @@ pub fn scan(line: Str) -> List<Symbol> {
   var symbols = List<Symbol>(), is_escaped = false
   for written in line.chars {
     char = if written == '\t' { ' ' } else { written }
-    if unicode.category(char) is :control { fail Mistake.control_character }
+    if is_control(char) { fail Mistake.control_character }
 
     if is_escaped {
       symbols.push(:literal(char))
@@ -30,6 +30,9 @@ pub fn scan(line: Str) -> List<Symbol> {
   if is_escaped { fail Mistake.trailing_backslash }
   symbols
 }
+
+// A tab is only a space.
+pub fn is_control(char: Char) -> Bool { char != '\t' and unicode.category(char) is :control }
 
 fn push_tilde(edit symbols: List<Symbol>) {
   match symbols.last() {
