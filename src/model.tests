@@ -3,27 +3,27 @@
 import ./expander
 
 // There are few of each thing, so that they often meet.
-table Word   | written: Str                  | whole: Str       | stem: Str {
-  bow        | "bow"                         | "bow"            | "bow"
-  moor       | "moor"                        | "moor"           | "moor"
-  mooring    | "moor|ing"                    | "mooring"        | "moor"
-  sail       | "sa|il"                       | "sail"           | "sa"
-  stay       | "éta|i"                       | "étai"           | "éta"
-  split_stay | "e\u{301}t|ai"                | "e\u{301}tai"    | "e\u{301}t"
-  anchor     | "якор|ь"                      | "якорь"          | "якор"
-  marks      | `\#c\:\[,\|\]|\~\^\{\}\<\>\\` | `#c:[,|]~^{}<>\` | `#c:[,|]`
+pub table Word | written: Str                  | whole: Str       | stem: Str {
+  bow          | "bow"                         | "bow"            | "bow"
+  moor         | "moor"                        | "moor"           | "moor"
+  mooring      | "moor|ing"                    | "mooring"        | "moor"
+  sail         | "sa|il"                       | "sail"           | "sa"
+  stay         | "éta|i"                       | "étai"           | "éta"
+  split_stay   | "e\u{301}t|ai"                | "e\u{301}tai"    | "e\u{301}t"
+  anchor       | "якор|ь"                      | "якорь"          | "якор"
+  marks        | `\#c\:\[,\|\]|\~\^\{\}\<\>\\` | `#c:[,|]~^{}<>\` | `#c:[,|]`
 }
 
 // Each of these can be a label, a translation or plain words.
-type Phrase = plain | composed | decomposed | escaped | tilde | with_ending | double_tilde
+pub type Phrase = plain | composed | decomposed | escaped | tilde | with_ending | double_tilde
 
-type Piece = words(Phrase) | translation(Phrase) | reference(u8, Style)
-type Style = shortest | spelled_out | decomposed | with_tilde
-data Content { labels: [Phrase?; 2], pieces: [Piece?; 2], shares_brackets: Bool }
+pub type Piece = words(Phrase) | translation(Phrase) | reference(u8, Style)
+pub type Style = shortest | spelled_out | decomposed | with_tilde
+pub data Content { labels: [Phrase?; 2], pieces: [Piece?; 2], shares_brackets: Bool }
 
 const all_marks = `p,]}>[{<:#^|~\`
 
-fn escape(text: Str) -> Text {
+pub fn escape(text: Str) -> Text {
   text.char_list().map(c => if all_marks[1..].contains("{c}") { "\\{c}" } else { "{c}" }).join("")
 }
 
@@ -48,11 +48,11 @@ fn Phrase.written(self) -> Text {
 }
 
 // A sense climbs some levels from the place beneath the latest one.
-type Step = headword(Word) | derived_form | sense(climb: Climb) | subsense
-type Climb = Int where 1 <= it <= 3
+pub type Step = headword(Word) | derived_form | sense(climb: Climb) | subsense
+pub type Climb = Int where 1 <= it <= 3
 
 // There's a row for each line of the glossary.
-data Row {
+pub data Row {
   entry: Int,   // This is the row that begins the entry.
   above: Int?,  // This is the row that it's directly beneath.
   number: List<Int>,
@@ -104,9 +104,9 @@ fn rows_of(steps: [(Step, Content)]) -> List<Row> {
   rows
 }
 
-fn Row.dotted(self) -> Text { @number.map(part => "{part}").join(".") }
+pub fn Row.dotted(self) -> Text { @number.map(part => "{part}").join(".") }
 
-fn Row.spelling(self) -> Text { compose(@whole) }
+pub fn Row.spelling(self) -> Text { compose(@whole) }
 
 // What a phrase says when it's written in this row.
 fn Row.says(self, phrase: Phrase) -> Text {
@@ -132,7 +132,15 @@ fn Row.translations(self) -> List<Text> {
   })
 }
 
-data Model { rows: List<Row> }
+pub data Model { rows: List<Row> }
+
+// This is what's generated. Any value makes a valid glossary.
+pub data Plan { word: Word, content: Content, steps: List<(Step, Content)> }
+
+pub fn Plan.model(self) -> Model {
+  first: List<(Step, Content)> = [(:headword(@word), @content)]
+  Model { rows: rows_of(first + @steps) }
+}
 
 // Homographs are numbered from the last to the first, so that the output has to reorder them.
 fn Model.homograph(self, row: Row) -> Int? {
@@ -141,7 +149,7 @@ fn Model.homograph(self, row: Row) -> Int? {
   is_namesake[row.entry..].count(it => it)
 }
 
-fn Model.caret(self, row: Row) -> Text { @homograph(row).map(n => "^{n}") else "" }
+pub fn Model.caret(self, row: Row) -> Text { @homograph(row).map(n => "^{n}") else "" }
 fn Model.target(self, pick: u8) -> Row { @rows[Int(pick) % @rows.size] }
 
 fn Model.reference(self, row: Row, target: Row, style: Style) -> Text {
@@ -161,7 +169,7 @@ fn Model.reference(self, row: Row, target: Row, style: Style) -> Text {
   "<{word}{@caret(target)}{sense}>"
 }
 
-fn Model.line(self, row: Row) -> Text {
+pub fn Model.line(self, row: Row) -> Text {
   separator = if row.content.shares_brackets { ", " } else { "] [" }
   list = row.own_labels().map(label => label.written()).join(separator)
   labels = if list == "" { "" } else { " [{list}]" }
@@ -245,7 +253,7 @@ fn Model.entry(self, head: Row) -> Text {
   text
 }
 
-fn Model.output(self) -> Text {
+pub fn Model.output(self) -> Text {
   sorted = @rows.sorted_by(row => (order(row.spelling()), @homograph(row) else 0))
   var list = ""
   translations = Set.of(@rows.flat_map(row => row.translations())).keys()
@@ -258,12 +266,7 @@ fn Model.output(self) -> Text {
     + if list == "" { "" } else { "\nReverse word list\n-----------------\n" + list }
 }
 
-test "the output matches a simple model's" (
-  word: Word,
-  content: Content,
-  steps: List<(Step, Content)>,
-) {
-  first: List<(Step, Content)> = [(:headword(word), content)]
-  model = Model { rows: rows_of(first + steps) }
+test "the output matches a simple model's" (plan: Plan) {
+  model = plan.model()
   expect expander.expand(model.input()) == model.output()
 }

@@ -1,0 +1,169 @@
+// Puts mistakes in generated glossaries, and expects each to be reported on its own line, and
+// nothing else to be.
+import ./expander
+import ./model { Model, Plan, escape }
+
+// Lines that are passed over still count, so they go between the others.
+table Padding      | lines: Str {
+  nothing          | ""
+  blank            | "\n"
+  spaces           | " \t\r\n\n"
+  comment          | "# 1 a [note\n"
+  indented_comment | "  # ~~~\r\n"
+}
+
+data Page { paddings: [Padding; 3], has_bom: Bool, uses_cr_lf: Bool, lacks_last_newline: Bool }
+
+fn Page.text(self, lines: [Text]) -> Text {
+  ending = if @uses_cr_lf { "\r\n" } else { "\n" }
+  var text = if @has_bom { "\u{feff}" } else { "" }
+  for at, line in lines { text += "{@paddings[at % 3].lines}{line}{ending}" }
+  if @lacks_last_newline { text.trim_suffix(ending) } else { text }
+}
+
+fn Page.line_number(self, at: Int) -> Int {
+  var number = 0
+  for above in 0..=at { number += @paddings[above % 3].lines.count("\n") + 1 }
+  number
+}
+
+fn lines_of(model: Model) -> List<Text> { model.rows.map(row => model.line(row)) }
+
+fn reported(input: [u8]) -> List<Text> {
+  _ = expander.expand(input, each(none, some(expander.Section.reverse))) catch rejected {
+    return rejected.problems.map(problem => "{problem.line}: {problem.mistake.message()}")
+  }
+
+  []
+}
+
+test "comments, blank lines and line endings don't change the output" (plan: Plan, page: Page) {
+  model = plan.model()
+  expect expander.expand(page.text(lines_of(model))) == model.output()
+}
+
+// A slip's text is added to the end of a line, or takes the place of an indented one.
+table Slip     | is_whole_line: Bool | text: Str     | message: Str {
+  backslash    | false               | `\`           | `nothing follows the \ (write \\ for a backslash)`
+  control      | false               | "\u{1b}"      | "the line has a control character"
+  tildes       | false               | " ~⁓~"        | `three tildes in a row (write \~ for a plain tilde)`
+  stray        | false               | " é>"         | `> doesn't belong here (write \> for the plain character)`
+  late_label   | false               | " [a]"        | "a label goes right after its headword or sense number"
+  open_brace   | false               | ` {a\}`       | `{ is never closed`
+  open_angle   | false               | ` <a\>`       | "< is never closed"
+  empty_braces | false               | ` { }`        | "a translation is empty"
+  zero         | false               | " <a^0>"      | "expected a homograph number after ^, as in bow^2"
+  no_colon     | true                | "  + a [b] c" | "expected a colon between the headword's labels and its definition"
+  no_label     | true                | "  + a [b,]"  | "a label is empty"
+  no_form      | true                | "  + : a"     | "a headword is missing"
+  no_ending    | true                | "  + ~|"      | "a headword takes one bar, right after its stem and before its ending"
+  no_number    | true                | "  a"         | "an indented line begins with a sense number, such as 2 or 2.1, or with +"
+}
+
+test "the first slip under each headword is reported on its line" (
+  plan: Plan,
+  page: Page,
+  slips: [(u8, Slip); 3],
+) {
+  model = plan.model()
+  slip_at = Map.of(slips, ((pick, slip)) => (Int(pick) % model.rows.size, slip))
+  var lines = lines_of(model), expected = List<Text>(), is_first = true
+  for at, row in model.rows {
+    if row.above is none { is_first = true }
+    slip = slip_at.get(at) else continue
+    if slip.is_whole_line and row.above is none { continue }
+
+    lines[at] = if slip.is_whole_line { slip.text } else { lines[at] + slip.text }
+    if is_first { expected.push("{page.line_number(at)}: {slip.message}") }
+    is_first = false
+  }
+
+  expect reported(page.text(lines)) == expected
+}
+
+test "a lost indent, a wrong number or a lost definition is reported on its line" (
+  plan: Plan,
+  page: Page,
+  pick: u8,
+) {
+  model = plan.model()
+  at = Int(pick) % model.rows.size
+  row = model.rows[at]
+  lines = lines_of(model)
+  number = page.line_number(at)
+  if row.above is not none {
+    expect reported(page.text(replaced(lines, at, lines[at].trim_start())))
+      == ["{number}: indent a sense or a derived form (or begin with \\ if it's a headword)"]
+  }
+
+  if row.number.is_empty() { return }
+
+  // This skips a level, since the sense that it would be beneath is gone.
+  skipping = "{row.dotted()}.1"
+  problems = reported(page.text(replaced(lines, at, "  {skipping} x")))
+  expect problems.size == 1
+  expect problems[0].starts_with("{number}: sense {skipping} is out of order")
+
+  if not model.rows.any(other => other.above == at) {
+    expect reported(page.text(replaced(lines, at, "  {row.dotted()} [a]")))
+      == ["{number}: there's no definition here, and no sense beneath it"]
+  }
+}
+
+fn replaced(lines: [Text], at: Int, line: Str) -> List<Text> {
+  var changed = copy lines
+  changed[at] = line
+  changed
+}
+
+type Broken = no_entry | no_homograph | no_sense | ambiguous
+
+test "each broken reference is reported on its line" (
+  plan: Plan,
+  page: Page,
+  breaks: [(u8, Broken); 3],
+) {
+  model = plan.model()
+  var lines = lines_of(model) + ["twin^1: x", "twin^2: x"], expected = List<Text>()
+  for at, row in model.rows {
+    for (pick, broken) in breaks {
+      if Int(pick) % model.rows.size != at { continue }
+
+      (reference, message): (Str, Text) = match broken {
+        :no_entry => ("<Twin^1>", `there's no entry "Twin^1"`)
+        :no_homograph => ("<twin^3>", `there's no entry "twin^3"`)
+        :no_sense => ("<#999>", "\"{row.spelling()}{model.caret(row)}\" has no sense 999")
+        :ambiguous => ("<twin>", "the reference could mean twin^1 or twin^2")
+      }
+
+      lines[at] += reference
+      expected.push("{page.line_number(at)}: {message}")
+    }
+  }
+
+  expect reported(page.text(lines)) == expected
+}
+
+test "a name that's used twice is reported with both of its lines" (
+  plan: Plan,
+  page: Page,
+  pick: u8,
+) {
+  model = plan.model()
+  row = model.rows[Int(pick) % model.rows.size]
+  word = row.spelling()
+  lines = lines_of(model) + ["{escape(row.whole)}{model.caret(row)}: x"]
+  expect reported(page.text(lines)) == [
+    "{page.line_number(lines.size - 1)}: \"{word}\" is also on line {page.line_number(row.entry)}: "
+      + "give each its own number, as in {word}^1 and {word}^2",
+  ]
+}
+
+test "the first line that isn't UTF-8 is reported" (plan: Plan, page: Page, picks: [u8; 2]) {
+  var lines = lines_of(plan.model())
+  places = picks.map(pick => Int(pick) % lines.size)
+  for at in places { lines[at] += "?" }
+
+  input = page.text(lines).bytes.map(byte => if byte == '?' { 0xc3 } else { byte })
+  expect reported(input) == ["{page.line_number(min(places[0], places[1]))}: the line isn't UTF-8"]
+}
