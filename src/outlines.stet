@@ -16,8 +16,25 @@ pub type Outline {
   pub readonly inherited: Set<Text>,  // A derived form has these labels from its headword.
   latest: SenseNumber,
 }
+  // Every sense has all the senses above it, up to the headword's line.
+  claim @senses.has([]) and @senses.has(@latest)
+  claim every number, _ in @senses {
+    every depth in 0..number.size { @senses.has(number[..depth]) }
+  }
+
+  // No sense is further on than the latest, so the next number is always a new one.
+  claim every number, _ in @senses {
+    every depth in 0..number.size {
+      if @latest.starts_with(number[..depth]) {
+        depth < @latest.size and number[depth] <= @latest[depth]
+      }
+    }
+  }
 
 pub fn Outline.new(take inherited: Set<Text>, take head: Sense) -> Outline {
+  claim every number: SenseNumber { result.senses.has(number) == number.is_empty() }
+  claim result.senses[[]] == old head and identical(result.inherited, old inherited)
+
   var senses = Map<SenseNumber, Sense>()
   senses[[]] = head
   Outline { senses, inherited, latest: [] }
@@ -32,6 +49,25 @@ pub fn is_next(number: [Int], latest: [Int]) -> Bool {
 }
 
 pub fn Outline.add(edit self, number: [Int], take sense: Sense) {
+  // The sense is kept whole under its own number, which no other sense had.
+  claim if succeeds {
+    @senses.get(number) == old sense and not (old @senses).has(number)
+  }
+
+  // The others are left alone, and so are the labels that the entry inherits.
+  claim every other: SenseNumber {
+    other == number or @senses.get(other) == (old @senses).get(other)
+  }
+
+  claim identical(@inherited, old @inherited)
+  claim if fails { identical(self, old self) }
+
+  // It's accepted exactly when it goes on from the latest sense.
+  claim succeeds
+    == (number == old @latest + [1]
+      or any depth, count in old @latest { number == (old @latest)[..depth] + [count + 1] })
+  claim if succeeds { @latest == number }
+
   if not is_next(number, @latest) {
     fail Mistake.out_of_order(dotted(number), @describe_expected())
   }
