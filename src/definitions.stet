@@ -2,7 +2,7 @@
 import ./mistakes { Mistake }
 import ./names { Name, split_homograph }
 import ./outlines { SenseNumber, read_number }
-import ./symbols { Symbol, enclosed, plain_text, split_before, term, trim }
+import ./symbols { Symbol, enclosed, past, plain_text, split_before, term, trim, up_to }
 
 pub type Part = words(Text) | translation(Text) | reference(Reference)
 
@@ -34,6 +34,33 @@ pub fn read_definition(symbols: [Symbol], owner: Name) -> List<Part> {
 
 // Reads `bow^2 #1.1`. With no word it's about its own entry, and with no sense about a whole entry.
 fn read_reference(symbols: [Symbol], owner: Name) -> Reference {
+  spec named = up_to(symbols, '#')
+  spec has_name = any symbol in named { not symbol.is_space() }
+
+  // `<#2>` names the entry that it's written in, homograph number and all, and is never refused.
+  claim if not has_name
+      and past(symbols, '#') is some(digits)
+      and term(digits) returns text
+      and read_number(text) is some(counts) {
+    succeeds and result.name == owner and result.number == counts
+  }
+
+  claim if succeeds and not has_name { result.name == owner }
+
+  // Any other has the spelling and the homograph number that were written, and never its owner's.
+  claim if succeeds and has_name {
+    result.name
+      == Name { spelling: term(split_homograph(named).0), homograph: split_homograph(named).1 }
+  }
+
+  claim if succeeds {
+    if past(symbols, '#') is some(digits) {
+      read_number(term(digits)) == result.number
+    } else {
+      result.number.is_empty()
+    }
+  }
+
   (written, sense) = split_before(symbols, ['#'])
   number: SenseNumber = if sense.is_empty() {
     []

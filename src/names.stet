@@ -2,7 +2,7 @@
 import ./alphabet
 import ./mistakes { Mistake }
 import ./outlines { read_count }
-import ./symbols { Symbol, split_before, term, trim }
+import ./symbols { Symbol, past, split_before, term, trim, up_to }
 
 pub data Name { spelling: Text, homograph: Int? = none }
 
@@ -10,6 +10,15 @@ const superscripts: List<Char> = ['⁰', '¹', '²', '³', '⁴', '⁵', '⁶', 
 
 // Splits `bow^2` into the word and its homograph number.
 pub fn split_homograph(symbols: [Symbol]) -> ([Symbol], Int?) {
+  claim if succeeds { result.0 == trim(up_to(symbols, '^')) }
+  claim if succeeds {
+    if past(symbols, '^') is some(digits) {
+      result.1 is not none and result.1 == read_count(term(digits))
+    } else {
+      result.1 is none
+    }
+  }
+
   (before, suffix) = split_before(symbols, ['^'])
   word = trim(before)
 

@@ -45,6 +45,12 @@ fn push_tilde(edit symbols: List<Symbol>) {
 pub fn Symbol.is_space(self) -> Bool { self is :typed(char) and char.is_space() }
 
 pub fn trim(symbols: [Symbol]) -> [Symbol] {
+  // Only spaces are dropped, and none is left at either end.
+  spec start = symbols.find_where(symbol => not symbol.is_space()) else 0
+  claim start + result.size <= symbols.size and result == symbols[start..start + result.size]
+  claim every at, symbol in symbols { start <= at < start + result.size or symbol.is_space() }
+  claim result.is_empty() or not (result[0].is_space() or result[result.size - 1].is_space())
+
   first = symbols.find_where(symbol => not symbol.is_space()) else return symbols[..0]
   last = symbols.find_last_where(symbol => not symbol.is_space()) else panic("first isn't a space")
   symbols[first..last + 1]
@@ -72,6 +78,16 @@ pub fn plain_text(symbols: [Symbol]) -> Text { Text.from_chars(characters(symbol
 // Returns a headword, a label or a translation as it's compared. An accented letter can be typed
 // as one character or two, and both are the same spelling.
 pub fn term(symbols: [Symbol]) -> Text { unicode.nfc(plain_text(trim(symbols))) }
+
+// What comes before a mark, or everything if it isn't there.
+pub spec fn up_to(symbols: [Symbol], mark: Char) -> [Symbol] {
+  symbols[..symbols.find(:typed(mark)) else symbols.size]
+}
+
+// What follows a mark, if it's there.
+pub spec fn past(symbols: [Symbol], mark: Char) -> [Symbol]? {
+  symbols[(try symbols.find(:typed(mark))) + 1..]
+}
 
 // Splits before the first of some marks. If there's none, the second part is empty.
 pub fn split_before(symbols: [Symbol], marks: [Char]) -> ([Symbol], [Symbol]) {
