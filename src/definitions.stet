@@ -11,29 +11,98 @@ pub data Reference { name: Name, number: SenseNumber }
 
 // `owner` is the entry that the definition is in.
 pub fn read_definition(symbols: [Symbol], owner: Name) -> List<Part> {
+  spec text = trim(symbols)
+
+  // Each typed { begins a translation, and each typed < a reference, which is read in this entry.
+  claim if succeeds {
+    every at, symbol in text {
+      if opens(symbol) {
+        any part in result { is_marked(part, text[at..], owner) }
+      }
+    }
+  }
+
+  // There's no other translation or reference.
+  claim if succeeds {
+    every part in result {
+      part is :words(_) or any at in 0..text.size { is_marked(part, text[at..], owner) }
+    }
+  }
+
   if symbols.has(:typed('[')) { fail Mistake.misplaced_label }
 
   var parts = List<Part>(), rest = trim(symbols)
   while not rest.is_empty() {
-    if enclosed(rest, '<', '>') is some((inside, after)) {
-      parts.push(:reference(read_reference(inside, owner)))
-      rest = after
-    } else if enclosed(rest, '{', '}') is some((inside, after)) {
-      if trim(inside).is_empty() { fail Mistake.empty_translation }
-      parts.push(:translation(term(inside)))
-      rest = after
-    } else {
-      (words, after) = split_before(rest, ['<', '{'])
-      parts.push(:words(plain_text(words)))
-      rest = after
+    spec done = text.size - rest.size
+
+    invariant 0 <= done and rest == text[done..]
+    invariant every at in 0..done {
+      if opens(text[at]) {
+        any part in parts { is_marked(part, text[at..], owner) }
+      }
     }
+
+    invariant every part in parts {
+      part is :words(_) or any at in 0..text.size { is_marked(part, text[at..], owner) }
+    }
+
+    (part, after) = read_part(rest, owner)
+    parts.push(part)
+    rest = after
   }
 
   parts
 }
 
+spec fn opens(symbol: Symbol) -> Bool { symbol is :typed('{') | :typed('<') }
+
+// Whether the symbols begin with this translation or reference.
+spec fn is_marked(part: Part, symbols: [Symbol], owner: Name) -> Bool {
+  opaque
+  match part {
+    :translation(translation) => symbols.first() is some(:typed('{'))
+      and term(up_to(symbols[1..], '}')) returns written
+      and written == translation
+    :reference(reference) => symbols.first() is some(:typed('<'))
+      and read_reference(up_to(symbols[1..], '>'), owner) returns written
+      and written == reference
+    :words(_) => false
+  }
+}
+
+// Reads the first part, and returns what follows it.
+fn read_part(symbols: [Symbol], owner: Name) -> (Part, [Symbol]) {
+  proved require not symbols.is_empty()
+  claim if succeeds {
+    result.1.size < symbols.size and result.1 == symbols[symbols.size - result.1.size..]
+  }
+
+  claim if succeeds {
+    if opens(symbols[0]) { is_marked(result.0, symbols, owner) } else { result.0 is :words(_) }
+  }
+
+  // It doesn't swallow the start of another.
+  claim if succeeds {
+    every at in 1..symbols.size - result.1.size { not opens(symbols[at]) }
+  }
+
+  if enclosed(symbols, '<', '>') is some((inside, after)) {
+    (:reference(read_reference(inside, owner)), after)
+  } else if enclosed(symbols, '{', '}') is some((inside, after)) {
+    if trim(inside).is_empty() { fail Mistake.empty_translation }
+    (:translation(term(inside)), after)
+  } else {
+    (words, after) = split_before(symbols, ['<', '{'])
+    (:words(plain_text(words)), after)
+  }
+}
+
 // Reads `bow^2 #1.1`. With no word it's about its own entry, and with no sense about a whole entry.
 fn read_reference(symbols: [Symbol], owner: Name) -> Reference {
+  claim if succeeds {
+    every symbol in symbols { not opens(symbol) }
+  }
+
   spec named = up_to(symbols, '#')
   spec has_name = any symbol in named { not symbol.is_space() }
 

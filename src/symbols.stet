@@ -59,6 +59,9 @@ pub fn trim(symbols: [Symbol]) -> [Symbol] {
 // Returns the characters of symbols that should hold no more notation, and refuses any that do.
 pub fn characters(symbols: [Symbol]) -> List<Char> {
   claim if succeeds { spells(symbols, result) }
+  claim if succeeds {
+    not symbols.has(:typed('<')) and not symbols.has(:typed('{'))
+  }
 
   symbols.map(symbol => match symbol {
     :typed(char) if char is '[' | ']' | '{' | '}' | '<' | '>' | '|' | '^' =>
