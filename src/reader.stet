@@ -1,4 +1,6 @@
 // Reads the lines of a glossary into entries.
+part scope
+
 import unicode
 import ./definitions { read_definition }
 import ./entries { Entry }
@@ -18,12 +20,35 @@ type Draft { entry: Entry, headword: Headword }
 // Reports only the first mistake in each entry, since those after it often follow from it.
 pub fn read(input: [u8]) -> Reading {
   text = input.utf8() else return Reading { problems: encoding_problems(input) }
-  lines = content_lines(text)
-  var reading = Reading { problems: comment_problems(text) }, start = 0
+  var reading = read_lines(content_lines(text))
+  reading.problems.append(comment_problems(text))
+  reading
+}
+
+fn read_lines(lines: [Line]) -> Reading {
+  // Unless a mistake is reported, each line is kept, and is read with the word that's in scope.
+  claim if result.problems.is_empty() {
+    every at in 0..lines.size {
+      any entry in result.entries { has_line(entry, lines, at) }
+    }
+  }
+
+  // No entry has a sense that wasn't written under it.
+  claim every entry in result.entries { has_only_its_lines(entry, lines) }
+
+  var reading = Reading {}, start = 0
   while start < lines.size {
+    invariant 0 <= start <= lines.size
+    invariant if reading.problems.is_empty() {
+      every at in 0..start {
+        any entry in reading.entries { has_line(entry, lines, at) }
+      }
+    }
+
+    invariant every entry in reading.entries { has_only_its_lines(entry, lines) }
+
     end = start + 1 + indented_count(lines[start + 1..])
-    above = lines[..start].last()
-    reading.entries.append(read_block(lines[start], lines[start + 1..end], above)) catch problem {
+    reading.entries.append(read_block(lines, start, end)) catch problem {
       reading.problems.push(problem)
     }
 
@@ -91,28 +116,73 @@ fn Line.symbols(self, skipped: Int) -> List<Symbol> {
 
 // Reads a headword's line and the indented lines beneath it. Returns its entry, and then one for
 // each derived form.
-fn read_block(first: Line, indented: [Line], above: read Line?) -> List<Entry> {
-  var main = on_line(first, () => read_main(first, above)), forms = List<Draft>()
-  for line in indented {
-    on_line(line, () => {
-      if line.is_derived_form() {
-        forms.push(main.read_derived_form(line))
-      } else if edit forms.last() is some(form) {
-        form.add_sense(line)
-      } else {
-        main.add_sense(line)
-      }
-    })
+fn read_block(lines: [Line], start: Int, end: Int) -> List<Entry> {
+  proved require 0 <= start < end <= lines.size
+  proved require every at in start + 1..end { lines[at].is_indented() }
+  claim if succeeds {
+    every at in start..end {
+      any entry in result { has_line(entry, lines, at) }
+    }
   }
 
-  var entries: List<Entry> = [main.finish()]
-  for form in take forms { entries.push(form.finish()) }
+  claim if succeeds {
+    every entry in result { has_only_its_lines(entry, lines) }
+  }
+
+  main = read_main(lines[start], lines[..start].last()) catch mistake {
+    fail lines[start].problem(mistake)
+  }
+
+  var drafts: List<Draft> = [main]
+  prove word_in_scope(lines, start) returns word and word == drafts[0].word()
+  prove has_line(drafts[0].entry, lines, start)
+  for at in start + 1..end {
+    invariant has_read(drafts, lines, start, at)
+
+    read_indented(edit drafts, lines, start, at) catch mistake { fail lines[at].problem(mistake) }
+  }
+
+  spec all = drafts
+  var entries = List<Entry>()
+  for at, draft in take drafts {
+    invariant entries.size == at and every i, entry in entries { identical(entry, all[i].entry) }
+
+    entries.push(draft.finish())
+  }
+
   entries
 }
 
-fn on_line<T>(line: Line, step: fn() -> T fails Mistake) -> T {
-  step() catch mistake { fail Problem { line: line.number, mistake } }
+// The first draft is the headword's, and the last is the one in scope.
+fn read_indented(edit drafts: List<Draft>, lines: [Line], start: Int, at: Int) {
+  proved require 0 <= start < at < lines.size
+  proved require every i in start + 1..at + 1 { lines[i].is_indented() }
+  proved require has_read(drafts, lines, start, at)
+  claim if succeeds { has_read(drafts, lines, start, at + 1) }
+
+  line = lines[at]
+  spec before = drafts
+  if line.is_derived_form() {
+    form = drafts[0].read_derived_form(line)
+    prove word_in_scope(lines, at) returns word and word == form.word()
+    prove has_line(form.entry, lines, at)
+    prove has_only_its_lines(form.entry, lines)
+    drafts.push(form)
+  } else {
+    last = drafts.size - 1
+    drafts[last].add_sense(line)
+    prove word_in_scope(lines, at) returns word and word == drafts[last].word()
+    proof gaining_keeps_lines(before[last].entry, drafts[last].entry, lines, at)
+  }
+
+  prove every i, draft in before {
+    every j in start..at {
+      if has_line(draft.entry, lines, j) { has_line(drafts[i].entry, lines, j) }
+    }
+  }
 }
+
+fn Line.problem(self, take mistake: Mistake) -> Problem { Problem { line: @number, mistake } }
 
 // A headword may begin with a number, as "12 metre" does, but not with the next sense's. This goes
 // by the line above and not by its entry, which is missing if it has a mistake.
@@ -131,6 +201,9 @@ fn lacks_indent(line: Line, above: read Line?) -> Bool {
 
 // Reads `headword^2 [labels]: definition`, where only the headword is required.
 fn read_main(line: Line, above: read Line?) -> Draft {
+  claim if succeeds { not line.is_indented() and result.word() == main_word(line) }
+  claim if succeeds { result.has_only(head_sense(line, 0, result.word())) }
+
   if line.is_indented() { fail Mistake.no_headword_yet }
   if lacks_indent(line, above) { fail Mistake.unindented_sense }
 
@@ -143,6 +216,10 @@ fn read_main(line: Line, above: read Line?) -> Draft {
 // Reads `+ ~ion [labels]: definition`. A tilde in the form itself stands for the main headword, and
 // from there on, the form is in scope.
 fn Draft.read_derived_form(edit self, line: Line) -> Draft {
+  claim if succeeds { result.word() == form_word(@headword, line) }
+  claim if succeeds { result.has_only(head_sense(line, 1, result.word())) }
+  claim @word() == (old self).word() and identical(@entry.outline, old @entry.outline)
+
   symbols = line.symbols("+".size)
   (written, rest) = split_before(symbols, ['[', ':'])
   (name, headword) = read_name(@headword.expand(written))
@@ -172,6 +249,13 @@ fn read_head(line: Int, name: Name, symbols: [Symbol]) -> Sense {
 
 // Reads `2.1 [labels] definition`.
 fn Draft.add_sense(edit self, line: Line) {
+  claim if succeeds {
+    read_number(line.first_word()) is some(number)
+      and gains((old self).entry, @entry, number, numbered_sense(line, @word()))
+  }
+
+  claim @word() == (old self).word()
+
   written = line.first_word()
   number = read_number(written) else fail Mistake.not_a_sense
   expanded = @headword.expand(line.symbols(written.size))
@@ -198,6 +282,8 @@ fn read_labels(symbols: [Symbol]) -> (List<Text>, [Symbol]) {
 // A sense may be only a heading for those beneath it, but one with nothing at all is a slip. A
 // derived form needs no definition, and nor does a headword that only introduces derived forms.
 fn Draft.finish(take self) -> Entry {
+  claim if succeeds { identical(result, (old self).entry) }
+
   has_relatives = @entry.origin is not none or not @entry.derived.is_empty()
   for number, sense in @entry.outline.senses {
     if number.is_empty() and has_relatives { continue }

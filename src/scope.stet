@@ -1,0 +1,120 @@
+// What the reader's claims say: which word is in scope on each line, and what the line then means.
+// None of this is built. It looks back from each line, where the reader carries a Draft forward.
+part of reader
+
+// The nearest line that isn't indented, which may be this one.
+spec fn main_line(lines: [Line], at: Int) -> Line fails Mistake {
+  if not 0 <= at < lines.size { fail :no_headword_yet }
+  lines[..at + 1].last_where(line => not line.is_indented()) else fail :no_headword_yet
+}
+
+// The nearest line that's a headword's or a derived form's, which may be this one.
+spec fn head_line(lines: [Line], at: Int) -> Line fails Mistake {
+  if not 0 <= at < lines.size { fail :no_headword_yet }
+  lines[..at + 1].last_where(line => not line.is_indented() or line.is_derived_form())
+    else fail :no_headword_yet
+}
+
+// A derived form is spelled from the main headword, and never from another form.
+spec fn word_in_scope(lines: [Line], at: Int) -> (Name, Headword) fails Mistake {
+  main = main_word(main_line(lines, at))
+  head = head_line(lines, at)
+  if head.is_indented() { form_word(main.1, head) } else { main }
+}
+
+spec fn main_word(line: Line) -> (Name, Headword) fails Mistake {
+  read_name(split_before(line.symbols(0), ['[', ':']).0)
+}
+
+spec fn form_word(main: Headword, line: Line) -> (Name, Headword) fails Mistake {
+  read_name(main.expand(split_before(line.symbols(1), ['[', ':']).0))
+}
+
+// In these two, the word gives each tilde its meaning, and is the owner of a reference like `<#2>`.
+spec fn head_sense(line: Line, skipped: Int, word: (Name, Headword)) -> Sense fails Mistake {
+  read_head(line.number, word.0, word.1.expand(split_before(line.symbols(skipped), ['[', ':']).1))
+}
+
+spec fn numbered_sense(line: Line, word: (Name, Headword)) -> Sense fails Mistake {
+  (labels, definition) = read_labels(word.1.expand(line.symbols(line.first_word().size)))
+  Sense { line: line.number, labels, parts: read_definition(definition, word.0) }
+}
+
+// A line means that the entry with this name has this sense.
+data Meaning { name: Name, number: SenseNumber, sense: Sense }
+
+spec fn meaning(lines: [Line], at: Int) -> Meaning fails Mistake {
+  opaque
+  word = word_in_scope(lines, at)
+  line = lines[at]
+  if not line.is_indented() {
+    Meaning { name: word.0, number: [], sense: head_sense(line, 0, word) }
+  } else if line.is_derived_form() {
+    Meaning { name: word.0, number: [], sense: head_sense(line, 1, word) }
+  } else {
+    number = read_number(line.first_word()) else fail :not_a_sense
+    Meaning { name: word.0, number, sense: numbered_sense(line, word) }
+  }
+}
+
+spec fn has_line(entry: Entry, lines: [Line], at: Int) -> Bool {
+  meaning(lines, at) returns meant
+    and entry.name == meant.name
+    and entry.outline.senses.get(meant.number) == meant.sense
+}
+
+spec fn has_only_its_lines(entry: Entry, lines: [Line]) -> Bool {
+  every number, _ in entry.outline.senses { is_written(entry, number, lines) }
+}
+
+spec fn is_written(entry: Entry, number: [Int], lines: [Line]) -> Bool {
+  any at in 0..lines.size {
+    has_line(entry, lines, at) and meaning(lines, at) returns meant and meant.number == number
+  }
+}
+
+spec fn Draft.word(self) -> (Name, Headword) { (@entry.name, @headword) }
+
+spec fn Draft.has_only(self, head: Sense) -> Bool {
+  @entry.outline.senses.get([]) == head
+    and every number, _ in @entry.outline.senses { number.is_empty() }
+}
+
+// Whether `after` is `before` with one more sense.
+spec fn gains(before: Entry, after: Entry, number: SenseNumber, sense: Sense) -> Bool {
+  after.name == before.name
+    and not before.outline.senses.has(number)
+    and after.outline.senses.get(number) == sense
+    and every other: SenseNumber {
+      other == number or after.outline.senses.get(other) == before.outline.senses.get(other)
+    }
+}
+
+// What's true of a block's drafts once its lines from `start` up to `end` have been read.
+spec fn has_read(drafts: [Draft], lines: [Line], start: Int, end: Int) -> Bool {
+  0 <= start < end <= lines.size
+    and drafts.size > 0
+    and not lines[start].is_indented()
+    and main_word(lines[start]) returns main
+    and main == drafts[0].word()
+    and word_in_scope(lines, end - 1) returns current
+    and current == drafts[drafts.size - 1].word()
+    and every at in start..end {
+      any draft in drafts { has_line(draft.entry, lines, at) }
+    }
+    and every draft in drafts { has_only_its_lines(draft.entry, lines) }
+}
+
+proof fn gaining_keeps_lines(before: Entry, after: Entry, lines: [Line], at: Int) {
+  require 0 <= at < lines.size
+  require meaning(lines, at) returns meant
+    and meant.name == after.name
+    and gains(before, after, meant.number, meant.sense)
+  require has_only_its_lines(before, lines)
+  claim has_line(after, lines, at)
+  claim every i in 0..lines.size {
+    if has_line(before, lines, i) { has_line(after, lines, i) }
+  }
+
+  claim has_only_its_lines(after, lines)
+}
