@@ -135,6 +135,7 @@ fn read_block(lines: [Line], start: Int, end: Int) -> List<Entry> {
 
   var drafts: List<Draft> = [main]
   prove word_in_scope(lines, start) returns word and word == drafts[0].word()
+  prove inherited_labels(lines, start) returns labels and labels.is_empty()
   prove has_line(drafts[0].entry, lines, start)
   for at in start + 1..end {
     invariant has_read(drafts, lines, start, at)
@@ -165,13 +166,14 @@ fn read_indented(edit drafts: List<Draft>, lines: [Line], start: Int, at: Int) {
   if line.is_derived_form() {
     form = drafts[0].read_derived_form(line)
     prove word_in_scope(lines, at) returns word and word == form.word()
+    prove inherited_labels(lines, at) returns labels and inherits(form.entry, labels)
     prove has_line(form.entry, lines, at)
     prove has_only_its_lines(form.entry, lines)
     drafts.push(form)
   } else {
     last = drafts.size - 1
     drafts[last].add_sense(line)
-    prove word_in_scope(lines, at) returns word and word == drafts[last].word()
+    proof sense_keeps_scope(lines, at)
     proof gaining_keeps_lines(before[last].entry, drafts[last].entry, lines, at)
   }
 
@@ -203,6 +205,7 @@ fn lacks_indent(line: Line, above: read Line?) -> Bool {
 fn read_main(line: Line, above: read Line?) -> Draft {
   claim if succeeds { not line.is_indented() and result.word() == main_word(line) }
   claim if succeeds { result.has_only(head_sense(line, 0, result.word())) }
+  claim if succeeds { inherits(result.entry, []) }
 
   if line.is_indented() { fail Mistake.no_headword_yet }
   if lacks_indent(line, above) { fail Mistake.unindented_sense }
@@ -218,6 +221,10 @@ fn read_main(line: Line, above: read Line?) -> Draft {
 fn Draft.read_derived_form(edit self, line: Line) -> Draft {
   claim if succeeds { result.word() == form_word(@headword, line) }
   claim if succeeds { result.has_only(head_sense(line, 1, result.word())) }
+  claim if succeeds and inherits(@entry, []) {
+    inherits(result.entry, @entry.outline.senses[[]].labels)
+  }
+
   claim @word() == (old self).word() and identical(@entry.outline, old @entry.outline)
 
   symbols = line.symbols("+".size)

@@ -17,6 +17,7 @@ spec fn head_line(lines: [Line], at: Int) -> Line fails Mistake {
 
 // A derived form is spelled from the main headword, and never from another form.
 spec fn word_in_scope(lines: [Line], at: Int) -> (Name, Headword) fails Mistake {
+  opaque
   main = main_word(main_line(lines, at))
   head = head_line(lines, at)
   if head.is_indented() { form_word(main.1, head) } else { main }
@@ -40,6 +41,17 @@ spec fn numbered_sense(line: Line, word: (Name, Headword)) -> Sense fails Mistak
   Sense { line: line.number, labels, parts: read_definition(definition, word.0) }
 }
 
+// A derived form inherits the labels on its main headword's line. Other entries inherit none.
+spec fn inherited_labels(lines: [Line], at: Int) -> List<Text> fails Mistake {
+  opaque
+  main = main_line(lines, at)
+  if head_line(lines, at).is_indented() { head_sense(main, 0, main_word(main)).labels } else { [] }
+}
+
+spec fn inherits(entry: Entry, labels: [Text]) -> Bool {
+  every label: Text { entry.outline.inherited.has(label) == labels.has(label) }
+}
+
 // A line means that the entry with this name has this sense.
 data Meaning { name: Name, number: SenseNumber, sense: Sense }
 
@@ -61,9 +73,12 @@ spec fn has_line(entry: Entry, lines: [Line], at: Int) -> Bool {
   meaning(lines, at) returns meant
     and entry.name == meant.name
     and entry.outline.senses.get(meant.number) == meant.sense
+    and inherited_labels(lines, at) returns labels
+    and inherits(entry, labels)
 }
 
 spec fn has_only_its_lines(entry: Entry, lines: [Line]) -> Bool {
+  opaque
   every number, _ in entry.outline.senses { is_written(entry, number, lines) }
 }
 
@@ -83,6 +98,7 @@ spec fn Draft.has_only(self, head: Sense) -> Bool {
 // Whether `after` is `before` with one more sense.
 spec fn gains(before: Entry, after: Entry, number: SenseNumber, sense: Sense) -> Bool {
   after.name == before.name
+    and identical(after.outline.inherited, before.outline.inherited)
     and not before.outline.senses.has(number)
     and after.outline.senses.get(number) == sense
     and every other: SenseNumber {
@@ -99,6 +115,11 @@ spec fn has_read(drafts: [Draft], lines: [Line], start: Int, end: Int) -> Bool {
     and main == drafts[0].word()
     and word_in_scope(lines, end - 1) returns current
     and current == drafts[drafts.size - 1].word()
+    and head_sense(lines[start], 0, main) returns head
+    and drafts[0].entry.outline.senses.get([]) == head
+    and inherits(drafts[0].entry, [])
+    and inherited_labels(lines, end - 1) returns labels
+    and inherits(drafts[drafts.size - 1].entry, labels)
     and every at in start..end {
       any draft in drafts { has_line(draft.entry, lines, at) }
     }
@@ -110,6 +131,7 @@ proof fn gaining_keeps_lines(before: Entry, after: Entry, lines: [Line], at: Int
   require meaning(lines, at) returns meant
     and meant.name == after.name
     and gains(before, after, meant.number, meant.sense)
+  require inherited_labels(lines, at) returns labels and inherits(before, labels)
   require has_only_its_lines(before, lines)
   claim has_line(after, lines, at)
   claim every i in 0..lines.size {
@@ -117,4 +139,26 @@ proof fn gaining_keeps_lines(before: Entry, after: Entry, lines: [Line], at: Int
   }
 
   claim has_only_its_lines(after, lines)
+}
+
+// A numbered sense leaves the scope as it was on the line above.
+proof fn sense_keeps_scope(lines: [Line], at: Int) {
+  require 0 < at < lines.size
+  require lines[at].is_indented() and not lines[at].is_derived_form()
+  claim if word_in_scope(lines, at - 1) returns above {
+    word_in_scope(lines, at) returns word and word == above
+  }
+
+  claim if inherited_labels(lines, at - 1) returns above {
+    inherited_labels(lines, at) returns labels and labels == above
+  }
+
+  prove lines[..at + 1] == lines[..at] + [lines[at]]
+  prove if main_line(lines, at - 1) returns above {
+    main_line(lines, at) returns line and identical(line, above)
+  }
+
+  prove if head_line(lines, at - 1) returns above {
+    head_line(lines, at) returns line and identical(line, above)
+  }
 }
