@@ -3,6 +3,7 @@ import ./entries { Entry }
 import ./glossary { Glossary }
 import ./layout
 import ./mistakes { Problem }
+import ./outlines { Sense }
 import ./reader
 import ./reverse_list
 
@@ -14,6 +15,15 @@ pub type Section = entries | reverse
 
 // Returns both sections, unless `only` names one.
 pub fn expand(input: [u8], only: Section? = none) -> Text {
+  // Whichever section is asked for, every reference in the glossary has to resolve.
+  claim if succeeds {
+    read_glossary(input) returns whole and every _, homographs in whole.by_spelling {
+      every entry in homographs {
+        every _, sense in entry.outline.senses { resolves(whole, sense) }
+      }
+    }
+  }
+
   glossary = read_glossary(input)
   entries = glossary.sorted_entries()
 
@@ -40,6 +50,21 @@ fn reverse_text(glossary: Glossary, entries: [Entry]) -> Text {
 }
 
 fn read_glossary(input: [u8]) -> Glossary {
+  // One mistake refuses the whole glossary. Otherwise it has just the entries that were read.
+  spec found = reader.read(input)
+  claim if succeeds { found.problems.is_empty() }
+  claim if succeeds {
+    every entry in found.entries { result.has(entry) }
+  }
+
+  claim if succeeds {
+    every _, homographs in result.by_spelling {
+      every entry in homographs {
+        any each in found.entries { identical(each, entry) }
+      }
+    }
+  }
+
   var reading = reader.read(input), glossary = Glossary()
   for entry in take reading.entries {
     line = entry.line
@@ -50,13 +75,32 @@ fn read_glossary(input: [u8]) -> Glossary {
   glossary
 }
 
+spec fn resolves(glossary: Glossary, sense: Sense) -> Bool {
+  every part in sense.parts {
+    if part is :reference(reference) { glossary.resolve(reference) returns _ }
+  }
+}
+
 fn broken_references(glossary: Glossary, entry: Entry) -> List<Problem> {
+  claim result.is_empty() == every _, sense in entry.outline.senses { resolves(glossary, sense) }
+
   var problems = List<Problem>()
-  for _, sense in entry.outline.senses {
-    for reference in sense.references() {
-      _ = glossary.resolve(reference) catch mistake {
-        problems.push(Problem { line: sense.line, mistake })
-      }
+  for _, sense in entry.outline.senses { problems.append(broken_in_sense(glossary, sense)) }
+  problems
+}
+
+fn broken_in_sense(glossary: Glossary, sense: Sense) -> List<Problem> {
+  claim result.is_empty() == resolves(glossary, sense)
+  claim every problem in result { problem.line == sense.line }
+
+  var problems = List<Problem>()
+  references = sense.references()
+  for at, reference in references {
+    invariant problems.is_empty()
+      == every done in references[..at] { glossary.resolve(done) returns _ }
+
+    _ = glossary.resolve(reference) catch mistake {
+      problems.push(Problem { line: sense.line, mistake })
     }
   }
 

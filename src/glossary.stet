@@ -23,6 +23,10 @@ spec fn Glossary.spelled(self, spelling: Text) -> [Entry] {
   if @by_spelling.get(spelling) is some(homographs) { homographs } else { [] }
 }
 
+pub spec fn Glossary.has(self, entry: Entry) -> Bool {
+  any kept in @spelled(entry.name.spelling) { identical(kept, entry) }
+}
+
 pub fn Glossary.new() -> Glossary { Glossary { by_spelling: Map() } }
 
 // Homographs are numbered by hand, so that moving an entry never changes what a reference means.
@@ -97,5 +101,13 @@ pub fn Glossary.resolve(self, reference: Reference) -> read Entry {
 }
 
 pub fn Glossary.sorted_entries(self) -> List<Entry> {
+  // Each entry is listed once.
+  claim is_permutation(result, @by_spelling.values().flatten())
+  claim every _, homographs in @by_spelling {
+    every entry in homographs {
+      any each in result { identical(each, entry) }
+    }
+  }
+
   @by_spelling.values().flatten().sorted_by(entry => entry.name.sort_key())
 }

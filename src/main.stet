@@ -16,6 +16,11 @@ data Options {
 Options is cli.Cli { file as "FILE", only as "--only" }
 
 fn main() -> u8 {
+  // Nothing is printed unless the glossary was expanded, so there's no half-right dictionary.
+  claim before io.with_stdout(_) { expander.expand returned _ }
+  claim never uses Stdout except [io.with_stdout, cli.read, cli.report]
+  claim if expander.expand failed _ { result == 1 }
+
   options = cli.read<Options>("expand-entries") catch e { return cli.report(e) }
   input = io.reader_or_stdin(options.file?.path()).read_all() catch e {
     return io.report(2, "expand-entries: {e}")

@@ -8,6 +8,8 @@ pub type SenseNumber = List<Int>
 pub data Sense { line: Int, labels: List<Text>, parts: List<Part> }
 
 pub fn Sense.references(self) -> List<Reference> {
+  claim every reference: Reference { result.has(reference) == @parts.has(:reference(reference)) }
+
   @parts.filter_map(part => if part is :reference(reference) { some(reference) } else { none })
 }
 

@@ -19,6 +19,12 @@ type Draft { entry: Entry, headword: Headword }
 
 // Reports only the first mistake in each entry, since those after it often follow from it.
 pub fn read(input: [u8]) -> Reading {
+  claim if result.problems.is_empty() {
+    input.utf8() is some(whole)
+      and read_lines(content_lines(whole)).problems.is_empty()
+      and identical(result.entries, read_lines(content_lines(whole)).entries)
+  }
+
   text = input.utf8() else return Reading { problems: encoding_problems(input) }
   var reading = read_lines(content_lines(text))
   reading.problems.append(comment_problems(text))
@@ -85,6 +91,20 @@ fn comment_problems(text: Str) -> List<Problem> {
 fn has_control(text: Str) -> Bool { text.chars.any(char => is_control(char)) }
 
 fn content_lines(text: Str) -> List<Line> {
+  // Just the blank lines and comments are left out, and the others keep their numbers and order.
+  spec all = text.lines()
+  claim every line in result {
+    1 <= line.number <= all.size
+      and line.text == all[line.number - 1]
+      and not is_blank_or_comment(line.text)
+  }
+
+  claim every at, written in all {
+    is_blank_or_comment(written) or any line in result { line.number == at + 1 }
+  }
+
+  claim every at in 1..result.size { result[at - 1].number < result[at].number }
+
   var lines = List<Line>()
   for at, line in text.lines() {
     if not is_blank_or_comment(line) { lines.push(Line { number: at + 1, text: line }) }
