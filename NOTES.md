@@ -25,6 +25,8 @@ SPEC.md gives no notation, so README.md defines one. These choices in it are wor
   order of their numbers.
 - Case and accents count in a spelling, so `<Bow>` doesn't find "bow". An accent typed as one
   character or as two is the same.
+- An escaped character never begins an ending, so `~\s` is the whole headword and an s.
+- An escaped space is kept as it is. It counts in a spelling, and so do invisible characters.
 - Homograph numbers may have gaps, and a word may have one though no other shares its spelling.
 - A headword that ends in a superscript digit is refused, since it would look like a homograph.
   `m\²` is allowed.
@@ -32,8 +34,8 @@ SPEC.md gives no notation, so README.md defines one. These choices in it are wor
 - Labels are shown outermost first, and once each. A tilde in a label is expanded where it's written.
 - A label in the middle of a definition is refused, since it's not clear what it would cover.
 - A sense needs a definition or a sense beneath it. Its number may end with a period.
-- An unindented line that begins with `+`, or with what would be the next sense's number, is refused
-  as a slip. Other headwords may begin with a number.
+- An unindented line that begins with `+`, or with a sense number that could follow the line above,
+  is refused as a slip. Other headwords may begin with a number.
 - Beneath a sense, each reference quotes its target's definition, if it has one. Quotes go one level
   deep, so references may form a circle, and that isn't reported.
 - A translation that one sense marks twice is listed once. With no translations, the reverse list
@@ -41,4 +43,5 @@ SPEC.md gives no notation, so README.md defines one. These choices in it are wor
 - Runs of spaces and tabs become one space. Other control characters are refused, even in a
   comment, so a line ends only with LF or CR LF.
 - Only the first mistake of notation under each headword is reported, and only the first line that
-  isn't UTF-8. References are checked once there's no other mistake.
+  isn't UTF-8. A missing definition is reported once its headword has no other such mistake.
+  References are checked once there's no other mistake.

@@ -33,3 +33,7 @@ test "case, accents, ligatures and spaces don't move a word" {
   ]
   expect sorted.reversed().sorted_by(word => sort_key(word)) == sorted.list()
 }
+
+test "a special letter sorts with its plain ones, and digits count" {
+  expect sort_key("Æ œ ø ł đ ð ı ﬁ 1-2²").0 == "aeoeolddifi122"
+}

@@ -38,6 +38,14 @@ test "a homograph number is a count after a caret" {
   expect expand("m\\²: an area in ~") == "m²\n  an area in m²\n"
 }
 
+test "no superscript digit can end a headword or a reference, unless it's escaped" {
+  digit = each("⁰¹²³⁴⁵⁶⁷⁸⁹".char_list())
+  message = `write a homograph number as in bow^2 (or \² if it's part of the word)`
+  expect problems("m{digit}: x\nn: <m{digit}>") == ["1: {message}", "2: {message}"]
+  expect expand("m\\{digit}\n  1 \{~} <~>\nm: x", only: :reverse)
+    == "m{digit} → m{digit} (sense 1)\n"
+}
+
 test "a derived form is a full entry, with its own scope and its headword's labels" {
   glossary = """
     navigat|e [nautical]

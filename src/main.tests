@@ -54,6 +54,8 @@ test "mistakes are listed with their lines, and nothing is printed" with scenari
     """
   with_tool(() => {
     expect run_command("bad") == CommandResult { exit_code: 1, stderr }
+    expect run_command(each("", "--only entries", "--only reverse"), input: "aft: <bow>")
+      == CommandResult { exit_code: 1, stderr: "-:1: there's no entry \"bow\"\n" }
   })
 }
 

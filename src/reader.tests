@@ -24,6 +24,12 @@ test "comments, blank lines, CR LF and a byte order mark are passed over" {
   expect read("") == Reading {}
 }
 
+test "any kind of space can indent a line, follow a number or fill a blank line" {
+  space = each("\t", "\u{a0}", "\u{3000}")
+  entry = only_entry("aft\n{space}\n{space}#note\n{space}1{space}back")
+  expect entry.outline.senses[[1]] == Sense { line: 4, labels: [], parts: [:words("back")] }
+}
+
 test "a control character is refused in a comment, a blank line or an indent too" {
   expect problems("# glossary\raft: back\rbow: front\r") == [(1, :control_character)]
   expect problems("aft\n# note\rbow: front\n  1 back") == [(2, :control_character)]

@@ -19,3 +19,22 @@ test "control characters and leftover notation are refused" {
   expect plain_text(scan("a ] b")) fails :stray_mark(']')
   expect plain_text(scan("~")) fails :stray_mark('~')
 }
+
+test "any character can be escaped, except a control character" (generated: Char) {
+  for char in [generated, '⁓', '~', '\\', ' ', '\r', '\u{7f}', '\u{9b}'] {
+    if char is '\u{0}'..='\u{8}' | '\u{a}'..='\u{1f}' | '\u{7f}'..='\u{9f}' {
+      expect scan("{char}") fails :control_character
+      expect scan("\\{char}") fails :control_character
+    } else {
+      expect scan("\\{char}") == [:literal(if char == '\t' { ' ' } else { char })]
+    }
+  }
+}
+
+test "an escaped space isn't merged or trimmed" { expect term(scan(` \ a\  \ b\  `)) == " a   b " }
+
+test "each mark is refused where it has no meaning, unless it's escaped" {
+  mark = each("[]\{}<>|^".char_list())
+  expect plain_text(scan("a{mark}")) fails :stray_mark(mark)
+  expect plain_text(scan("a\\{mark}")) == "a{mark}"
+}

@@ -34,3 +34,9 @@ test "a bar needs a stem and an ending" {
   expect read_headword(scan(each("|a", "a|", "a|b|c", "lee |shore"))) fails :misplaced_bar
   expect read_headword([]) fails :empty_headword
 }
+
+test "an ending can begin with a vowel sign" { expect expanded("लड़क|ा", "~ी") == "लड़की" }
+
+test "an escaped letter or bar doesn't begin an ending" {
+  expect expanded("moor|ing", `~\s ~\|`) == "moorings mooring|"
+}

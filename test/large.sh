@@ -26,3 +26,12 @@ awk 'BEGIN {
 
 "$PROGRAM" in > out
 cmp expected out
+
+# With a mistake under every headword, each is listed on its own line, and nothing is printed.
+sed 's/of ~ing/of ~ing]/' in > bad
+awk 'BEGIN { for (i = 0; i < 50000; i++) print "bad:" 5 * i + 4 }' > expected
+code=0
+"$PROGRAM" bad > out 2> err || code=$?
+[ "$code" = 1 ]
+cmp /dev/null out
+cut -d: -f1,2 err | cmp expected -
