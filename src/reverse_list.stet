@@ -31,6 +31,12 @@ fn add_links(edit found: Set<Link>, entry: Entry) {
   }
 
   for number, sense in entry.outline.senses {
+    // The senses that are done have given their links, and the others haven't.
+    invariant every link: Link {
+      found.has(link)
+        == ((old found).has(link) or (marks(entry, link) and not _rest.has(link.source.number)))
+    }
+
     add_sense_links(edit found, Reference { name: entry.name, number }, sense.parts)
   }
 }
