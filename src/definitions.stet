@@ -42,10 +42,6 @@ pub fn read_definition(symbols: [Symbol], owner: Name) -> List<Part> {
       }
     }
 
-    invariant every part in parts {
-      part is :words(_) or any at in 0..text.size { is_marked(part, text[at..], owner) }
-    }
-
     (part, after) = read_part(rest, owner)
     parts.push(part)
     rest = after

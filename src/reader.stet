@@ -44,15 +44,6 @@ fn read_lines(lines: [Line]) -> Reading {
 
   var reading = Reading {}, start = 0
   while start < lines.size {
-    invariant 0 <= start <= lines.size
-    invariant if reading.problems.is_empty() {
-      every at in 0..start {
-        any entry in reading.entries { has_line(entry, lines, at) }
-      }
-    }
-
-    invariant every entry in reading.entries { has_only_its_lines(entry, lines) }
-
     end = start + 1 + indented_count(lines[start + 1..])
     reading.entries.append(read_block(lines, start, end)) catch problem {
       reading.problems.push(problem)

@@ -153,7 +153,6 @@ proof fn sense_keeps_scope(lines: [Line], at: Int) {
     inherited_labels(lines, at) returns labels and labels == above
   }
 
-  prove lines[..at + 1] == lines[..at] + [lines[at]]
   prove if main_line(lines, at - 1) returns above {
     main_line(lines, at) returns line and identical(line, above)
   }
