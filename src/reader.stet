@@ -7,7 +7,7 @@ import ./entries { Entry }
 import ./mistakes { Mistake, Problem }
 import ./names { Name, split_homograph }
 import ./outlines { Outline, Sense, SenseNumber, is_next, read_number }
-import ./symbols { Symbol, enclosed, is_control, scan, split_before, term, trim }
+import ./symbols { Symbol, enclosed, is_control, past, scan, split_before, term, trim }
 import ./tildes { Headword, read_headword }
 
 pub data Reading { entries: List<Entry> = [], problems: List<Problem> = [] }
@@ -255,6 +255,14 @@ fn read_name(written: [Symbol]) -> (Name, Headword) {
 
 // Reads the `[labels]: definition` that follows a headword.
 fn read_head(line: Int, name: Name, symbols: [Symbol]) -> Sense {
+  // scope.stet relies on this: the labels are kept, and the definition is read in this entry.
+  claim if succeeds {
+    read_labels(symbols) returns (written, after)
+      and result.line == line
+      and result.labels == written
+      and result.parts == read_definition(past(after, ':') else after, name)
+  }
+
   (labels, rest) = read_labels(symbols)
   definition = if rest.is_empty() {
     rest

@@ -69,6 +69,7 @@ spec fn meaning(lines: [Line], at: Int) -> Meaning fails Mistake {
   }
 }
 
+// The entry has the line's sense under the line's number, and inherits just what the line does.
 spec fn has_line(entry: Entry, lines: [Line], at: Int) -> Bool {
   meaning(lines, at) returns meant
     and entry.name == meant.name
@@ -126,6 +127,7 @@ spec fn has_read(drafts: [Draft], lines: [Line], start: Int, end: Int) -> Bool {
     and every draft in drafts { has_only_its_lines(draft.entry, lines) }
 }
 
+// Adding a line's sense to its entry loses no line that the entry had, and invents none.
 proof fn gaining_keeps_lines(before: Entry, after: Entry, lines: [Line], at: Int) {
   require 0 <= at < lines.size
   require meaning(lines, at) returns meant
