@@ -21,13 +21,14 @@ type Draft { entry: Entry, headword: Headword }
 pub fn read(input: [u8]) -> Reading {
   claim if result.problems.is_empty() {
     input.utf8() is some(whole)
-      and read_lines(content_lines(whole)).problems.is_empty()
-      and identical(result.entries, read_lines(content_lines(whole)).entries)
+      and read_lines(content_lines(whole.lines())).problems.is_empty()
+      and identical(result.entries, read_lines(content_lines(whole.lines())).entries)
   }
 
   text = input.utf8() else return Reading { problems: encoding_problems(input) }
-  var reading = read_lines(content_lines(text))
-  reading.problems.append(comment_problems(text))
+  all = text.lines()
+  var reading = read_lines(content_lines(all))
+  reading.problems.append(comment_problems(all))
   reading
 }
 
@@ -68,9 +69,9 @@ fn is_blank_or_comment(line: Str) -> Bool {
 
 // Even a comment can't have a control character. An editor may show a lone CR as the end of the
 // line, and then the entries after it would be lost unseen.
-fn comment_problems(text: Str) -> List<Problem> {
+fn comment_problems(all: [Str]) -> List<Problem> {
   var problems = List<Problem>()
-  for at, line in text.lines() {
+  for at, line in all {
     if is_blank_or_comment(line) and has_control(line) {
       problems.push(Problem { line: at + 1, mistake: :control_character })
     }
@@ -81,9 +82,8 @@ fn comment_problems(text: Str) -> List<Problem> {
 
 fn has_control(text: Str) -> Bool { text.chars.any(char => is_control(char)) }
 
-fn content_lines(text: Str) -> List<Line> {
+fn content_lines(all: [Str]) -> List<Line> {
   // Just the blank lines and comments are left out, and the others keep their numbers and order.
-  spec all = text.lines()
   claim every line in result {
     1 <= line.number <= all.size
       and line.text == all[line.number - 1]
@@ -97,7 +97,7 @@ fn content_lines(text: Str) -> List<Line> {
   claim every at in 1..result.size { result[at - 1].number < result[at].number }
 
   var lines = List<Line>()
-  for at, line in text.lines() {
+  for at, line in all {
     if not is_blank_or_comment(line) { lines.push(Line { number: at + 1, text: line }) }
   }
 
