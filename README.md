@@ -64,19 +64,42 @@ line is one of these, and can be of any length:
 | `\` | The next character is ordinary, as in `\~`, `\[` and `\\`. |
 
 ## What's proved, and what's tested
-These are proved, for every input of the step that does the job:
-- **Labels.** A sense has its own labels, those of the senses above it and those that its entry
-  inherits, and no others. A derived form inherits the labels that cover its headword's line, and
-  none from the numbered senses.
+These are proved, for every input of the step that does the job. They don't rule out a panic or
+running out of memory.
+- **Scope.** Unless a mistake is reported, every line but a blank one or a comment is kept, under
+  its own sense number, in the entry of the nearest headword or derived form. Its tildes are
+  expanded with that word, and a derived form is spelled from the main headword. No entry has any
+  other sense. src/scope.stet states this. Telling whether a line is a comment, is indented or
+  begins with `+`, and reading its number and its headword's spelling, are only tested.
 - **Tildes.** The stem is exactly what's before the bar. Each tilde becomes exactly the stem or the
-  whole of the headword that it's expanded with, and the rest of the line is left alone. Which
-  headword is in scope, and which characters begin an ending, are only tested.
+  whole of the word in scope, and the rest of the line is left alone. Which characters are tildes,
+  and which begin an ending, are only tested.
+- **Senses.** A sense number is accepted exactly when it goes on from the one before. Adding a sense
+  never replaces or changes another, and every sense has all those above it.
+- **Labels.** A sense has its own labels, those of the senses above it and those that its entry
+  inherits, and no others. A derived form inherits those on its own headword's line, and none from
+  the numbered senses. Other entries inherit none. Splitting `[a, b]` into labels is only tested.
+- **Brackets.** A pair of brackets opens and closes only at marks that aren't escaped. A definition
+  has a translation for each `{…}` and a reference for each `<…>`, and no others. Reading the
+  backslashes, and treating the two ways to type an accent as one, are only tested.
 - **Homographs.** Adding an entry never replaces or changes another. It's refused exactly when it
-  shares a spelling and the two can't be told apart by their numbers.
-- **References.** A reference resolves exactly when one entry fits its name and that entry has the
-  sense, and it resolves to that entry.
+  shares a spelling and the two can't be told apart by their numbers. No entry is lost or made up
+  between reading and sorting.
+- **References.** `<#2>` names the entry that it's written in, with its homograph number, and any
+  other reference has the name that was written. A reference resolves exactly when one entry fits
+  its name and that entry has the sense, and it resolves to that entry.
 - **The reverse list** links a translation to a sense exactly when that sense marks it.
+- **Mistakes.** If a mistake of notation is found, two entries can't be told apart or any reference
+  doesn't resolve, no dictionary is printed and the exit code is 1, with or without `--only`.
 
-Reading the notation, passing its parts to those steps, alphabetical order, the printed layout and
-the messages are only tested. The tests compare the whole output with a separate model's on
-generated glossaries, try damaged input, and run the built program on 100,000 entries.
+The proofs stop before the page is laid out. So these are only tested:
+- Alphabetical order, and that the printed text shows the senses, labels, quotes and links above.
+- That a whole valid glossary is accepted, and that each mistake of notation is found.
+- Each mistake's line and message.
+
+The tests compare the whole output with a separate model's on generated glossaries, which have
+escapes, accents, Cyrillic, and tildes in labels, translations and references. They put mistakes in
+those glossaries and expect each on its own line, and they try damaged input. Scripts run the built
+program on 100,000 entries, and on 50,000 mistakes.
+
+One rule is also checked at run time: printing a reference that doesn't resolve would panic.
