@@ -38,6 +38,12 @@ test "a control character is refused in a comment, a blank line or an indent too
   expect problems("#\tnote\n\t\naft\n\t1 back") == []
 }
 
+test "a line or paragraph separator can't hide an entry or join two senses" {
+  separator = each("\u{2028}", "\u{2029}")
+  expect problems("# glossary{separator}aft: back") == [(1, :control_character)]
+  expect problems("aft\n  1 [old] back{separator}  2 rear") == [(2, :control_character)]
+}
+
 test "a headword can begin with a number, unless it would be the next sense" {
   expect problems("aft\n  1 back\n12 metre: a yacht\n\\1 design: a class\n420: a dinghy") == []
   expect problems("aft\n  1 back\n2 rear: end") == [(3, :unindented_sense)]
