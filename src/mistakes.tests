@@ -167,3 +167,13 @@ test "the first line that isn't UTF-8 is reported" (plan: Plan, page: Page, pick
   input = page.text(lines).bytes.map(byte => if byte == '?' { 0xc3 } else { byte })
   expect reported(input) == ["{page.line_number(min(places[0], places[1]))}: the line isn't UTF-8"]
 }
+
+test "no other line break can pass for the end of a line" (plan: Plan, page: Page, pick: u8) {
+  lines = page.text(lines_of(plan.model())).split('\n').list()
+  at = Int(pick) % lines.size
+
+  // With LF, these are all the characters that force a break in Unicode's annex 14.
+  break_char = each("\u{b}\u{c}\r\u{85}\u{2028}\u{2029}".char_list())
+  input = "{lines[..at + 1].join("\n")}{break_char} {lines[at + 1..].join("\n")}"
+  expect reported(input).any(problem => problem.starts_with("{at + 1}: "))
+}
