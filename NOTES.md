@@ -40,8 +40,8 @@ SPEC.md gives no notation, so README.md defines one. These choices in it are wor
   deep, so references may form a circle, and that isn't reported.
 - A translation that one sense marks twice is listed once. With no translations, the reverse list
   and its heading are left out.
-- Runs of spaces and tabs become one space. Other control characters are refused, even in a
-  comment, so a line ends only with LF or CR LF.
+- Runs of spaces and tabs become one space. Other control characters, and Unicode's line and
+  paragraph separators, are refused even in a comment, so a line ends only with LF or CR LF.
 - Only the first mistake of notation under each headword is reported, and only the first line that
   isn't UTF-8. A missing definition is reported once its headword has no other such mistake.
   References are checked once there's no other mistake.

@@ -31,8 +31,10 @@ pub fn scan(line: Str) -> List<Symbol> {
   symbols
 }
 
-// A tab is only a space.
-pub fn is_control(char: Char) -> Bool { char != '\t' and unicode.category(char) is :control }
+// A tab is only a space. The two separators count, since an editor may show them as a line's end.
+pub fn is_control(char: Char) -> Bool {
+  char != '\t' and unicode.category(char) is :control | :line_separator | :paragraph_separator
+}
 
 fn push_tilde(edit symbols: List<Symbol>) {
   match symbols.last() {

@@ -21,8 +21,9 @@ test "control characters and leftover notation are refused" {
 }
 
 test "any character can be escaped, except a control character" (generated: Char) {
-  for char in [generated, '⁓', '~', '\\', ' ', '\r', '\u{7f}', '\u{9b}'] {
-    if char is '\u{0}'..='\u{8}' | '\u{a}'..='\u{1f}' | '\u{7f}'..='\u{9f}' {
+  for char in [generated, '⁓', '~', '\\', ' ', '\r', '\u{7f}', '\u{9b}', '\u{2028}'] {
+    if char is '\u{0}'..='\u{8}' | '\u{a}'..='\u{1f}' | '\u{7f}'..='\u{9f}' | '\u{2028}'
+        | '\u{2029}' {
       expect scan("{char}") fails :control_character
       expect scan("\\{char}") fails :control_character
     } else {
