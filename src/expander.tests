@@ -206,6 +206,16 @@ test "a reference or a label matches however its accent was typed" {
     == "étai [étai]\n  1 [étai] see étai\n"
 }
 
+test "files that each begin with a byte order mark can be joined" {
+  expect expand("\u{feff}aft: back\n\u{feff}# Part 2: knots\n") == "aft\n  back\n"
+  expect problems("\u{feff}bow^1: front\n\u{feff}bow^2: knot\naft: <bow>")
+    == ["3: the reference could mean bow^1 or bow^2"]
+}
+
+test "a soft hyphen doesn't part a tilde from its ending" {
+  expect expand("navigat|e: ~\u{ad}ion") == "navigate\n  navigation\n"
+}
+
 const example: [u8] = embed "../examples/boating.txt"
 
 table Damage      | byte: u8 {
