@@ -42,6 +42,21 @@ test "comments, blank lines and line endings don't change the output" (plan: Pla
   expect expander.expand(page.text(lines_of(model))) == model.output()
 }
 
+// These only say where a line may wrap, or which way text runs.
+const invisibles = "\u{feff}\u{ad}\u{200b}\u{2060}"
+  + "\u{61c}\u{200e}\u{200f}\u{202a}\u{202b}\u{202c}\u{202d}\u{202e}\u{2066}\u{2067}\u{2068}\u{2069}"
+
+test "invisible characters don't change the output, wherever they are" (
+  plan: Plan,
+  page: Page,
+  places: [u16; 16],
+) {
+  model = plan.model()
+  var chars = page.text(lines_of(model)).char_list()
+  for at, char in invisibles.char_list() { chars.insert(Int(places[at]) % (chars.size + 1), char) }
+  expect expander.expand(Text.from_chars(chars)) == model.output()
+}
+
 // A slip's text is added to the end of a line, or takes the place of an indented one.
 table Slip     | is_whole_line: Bool | text: Str     | message: Str {
   backslash    | false               | `\`           | `nothing follows the \ (write \\ for a backslash)`
