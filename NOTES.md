@@ -26,7 +26,10 @@ SPEC.md gives no notation, so README.md defines one. These choices in it are wor
 - Case and accents count in a spelling, so `<Bow>` doesn't find "bow". An accent typed as one
   character or as two is the same.
 - An escaped character never begins an ending, so `~\s` is the whole headword and an s.
-- An escaped space is kept as it is. It counts in a spelling, and so do invisible characters.
+- An escaped space is kept as it is. It counts in a spelling.
+- Byte order marks, soft hyphens, zero-width spaces, word joiners and marks of direction are dropped
+  wherever they are. Other invisible characters are kept and count in a spelling, since some shape
+  letters, as the zero-width joiner and non-joiner do.
 - Homograph numbers may have gaps, and a word may have one though no other shares its spelling.
 - A headword that ends in a superscript digit is refused, since it would look like a homograph.
   `m\²` is allowed.

@@ -7,7 +7,9 @@ import ./entries { Entry }
 import ./mistakes { Mistake, Problem }
 import ./names { Name, split_homograph }
 import ./outlines { Outline, Sense, SenseNumber, is_next, read_number }
-import ./symbols { Symbol, enclosed, is_control, past, scan, split_before, term, trim }
+import ./symbols {
+  Symbol, enclosed, is_control, past, scan, split_before, term, trim, without_invisibles,
+}
 import ./tildes { Headword, read_headword }
 
 pub data Reading { entries: List<Entry> = [], problems: List<Problem> = [] }
@@ -21,12 +23,16 @@ type Draft { entry: Entry, headword: Headword }
 pub fn read(input: [u8]) -> Reading {
   claim if result.problems.is_empty() {
     input.utf8() is some(whole)
-      and read_lines(content_lines(whole.lines())).problems.is_empty()
-      and identical(result.entries, read_lines(content_lines(whole.lines())).entries)
+      and read_lines(content_lines(without_invisibles(whole).lines())).problems.is_empty()
+      and identical(
+        result.entries,
+        read_lines(content_lines(without_invisibles(whole).lines())).entries,
+      )
   }
 
   text = input.utf8() else return Reading { problems: encoding_problems(input) }
-  all = text.lines()
+  visible = without_invisibles(text)
+  all = visible.lines()
   var reading = read_lines(content_lines(all))
   reading.problems.append(comment_problems(all))
   reading

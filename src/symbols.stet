@@ -8,6 +8,20 @@ pub type Symbol =
   | tilde
   | double_tilde
 
+// Pasted text and joined files bring characters that the glossary's compiler can't see.
+pub fn without_invisibles(text: Str) -> Text {
+  Text.from_chars(text.char_list().filter(char => not is_invisible(char)))
+}
+
+// Joiners and variation selectors aren't here, since they change the shapes of letters.
+table is_invisible(char: Char) -> Bool {
+  '\u{feff}'                            => true               // a byte order mark
+  '\u{ad}' or '\u{200b}' or '\u{2060}'  => true               // where a line may wrap
+  '\u{61c}' or '\u{200e}' or '\u{200f}' => true               // which way text runs
+  '\u{202a}'..='\u{202e}' or '\u{2066}'..='\u{2069}' => true  // the same, for a stretch of text
+  else                                  => false
+}
+
 // Reads escapes and tildes, and shortens each run of spaces and tabs to one space.
 pub fn scan(line: Str) -> List<Symbol> {
   var symbols = List<Symbol>(), is_escaped = false
