@@ -216,6 +216,12 @@ test "a soft hyphen doesn't part a tilde from its ending" {
   expect expand("navigat|e: ~\u{ad}ion") == "navigate\n  navigation\n"
 }
 
+test "a no-break space doesn't make another spelling" {
+  expect problems("lee shore^1: a\nlee\u{a0}shore^2: b\naft: <lee shore>")
+    == ["3: the reference could mean lee shore^1 or lee shore^2"]
+  expect reverse_of([`a: {nœud plat}`, "b: \{nœud\u{a0}plat}"]) == ["nœud plat → a; b"]
+}
+
 const example: [u8] = embed "../examples/boating.txt"
 
 table Damage      | byte: u8 {
