@@ -11,23 +11,34 @@ pub table Word | written: Str                  | whole: Str       | stem: Str {
   stay         | "éta|i"                       | "étai"           | "éta"
   split_stay   | "e\u{301}t|ai"                | "e\u{301}tai"    | "e\u{301}t"
   anchor       | "якор|ь"                      | "якорь"          | "якор"
+  lee          | "lee| shore"                  | "lee shore"      | "lee"
+  spaced_lee   | "lee\u{a0} sh|ore"            | "lee shore"      | "lee sh"
   marks        | `\#c\:\[,\|\]|\~\^\{\}\<\>\\` | `#c:[,|]~^{}<>\` | `#c:[,|]`
 }
 
 // Each of these can be a label, a translation or plain words.
-pub type Phrase = plain | composed | decomposed | escaped | tilde | with_ending | double_tilde
+pub type Phrase =
+  | plain
+  | composed
+  | decomposed
+  | spaced
+  | escaped
+  | tilde
+  | with_ending
+  | double_tilde
 
 pub type Piece = words(Phrase) | translation(Phrase) | reference(u8, Style)
-pub type Style = shortest | spelled_out | decomposed | with_tilde
+pub type Style = shortest | spelled_out | decomposed | spaced | with_tilde
 pub data Content { labels: [Phrase?; 2], pieces: [Piece?; 2], shares_brackets: Bool }
 
 const all_marks = `p,]}>[{<:#^|~\`
+const odd_spaces = "\u{202f} \u{a0}\u{2009}\u{3000}"
 
 pub fn escape(text: Str) -> Text {
   text.char_list().map(c => if all_marks[1..].contains("{c}") { "\\{c}" } else { "{c}" }).join("")
 }
 
-fn compose(text: Str) -> Text { text.replace("e\u{301}", "é") }
+fn normalize(text: Str) -> Text { text.replace("e\u{301}", "é").replace(odd_spaces, " ") }
 
 // This is alphabetical order, for the few characters that are generated.
 fn order(text: Str) -> (Text, Text) {
@@ -40,6 +51,7 @@ fn Phrase.written(self) -> Text {
     :plain => "Écoute"
     :composed => "nœud serré"
     :decomposed => "nœud \t serre\u{301}"
+    :spaced => "nœud{odd_spaces}serré"
     :escaped => escape(all_marks)
     :tilde => "~"
     :with_ending => "⁓ées"
@@ -106,7 +118,7 @@ fn rows_of(steps: [(Step, Content)]) -> List<Row> {
 
 pub fn Row.dotted(self) -> Text { @number.map(part => "{part}").join(".") }
 
-pub fn Row.spelling(self) -> Text { compose(@whole) }
+pub fn Row.spelling(self) -> Text { normalize(@whole) }
 
 // What a phrase says when it's written in this row.
 fn Row.says(self, phrase: Phrase) -> Text {
@@ -114,6 +126,7 @@ fn Row.says(self, phrase: Phrase) -> Text {
     :plain => "Écoute"
     :composed => "nœud serré"
     :decomposed => "nœud serre\u{301}"
+    :spaced => "nœud{odd_spaces}serré"
     :escaped => all_marks
     :tilde => @whole
     :with_ending => @stem + "ées"
@@ -128,7 +141,7 @@ fn Row.pieces(self) -> List<Piece> { @content.pieces.filter_map(piece => piece) 
 fn Row.translations(self) -> List<Text> {
   @pieces().filter_map(piece => {
     :translation(phrase) = piece else return none
-    compose(@says(phrase))
+    normalize(@says(phrase))
   })
 }
 
@@ -162,6 +175,8 @@ fn Model.reference(self, row: Row, target: Row, style: Style) -> Text {
     "~ing"
   } else if style is :decomposed {
     escape(target.whole).replace("é", "e\u{301}")
+  } else if style is :spaced {
+    escape(target.whole).replace(" ", odd_spaces)
   } else {
     escape(target.spelling())
   }
@@ -204,7 +219,7 @@ fn Model.place(self, row: Row) -> Text {
 
 fn Model.covering(self, row: Row) -> List<Text> {
   var labels: List<Text> = if row.above is some(above) { @covering(@rows[above]) } else { [] }
-  for label in row.own_labels() { labels.push_unique(compose(row.says(label))) }
+  for label in row.own_labels() { labels.push_unique(normalize(row.says(label))) }
   labels
 }
 
@@ -217,7 +232,7 @@ fn Model.definition(self, row: Row) -> Text {
     + row.pieces()
       .map(piece => match piece {
         :words(phrase) => " {row.says(phrase)}"
-        :translation(phrase) => " {compose(row.says(phrase))}"
+        :translation(phrase) => " {normalize(row.says(phrase))}"
         :reference(pick, _) => " {@place(@target(pick))}"
       })
       .join("")
