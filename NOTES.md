@@ -26,6 +26,8 @@ SPEC.md gives no notation, so README.md defines one. These choices in it are wor
 - Case and accents count in a spelling, so `<Bow>` doesn't find "bow". An accent typed as one
   character or as two is the same.
 - An escaped character never begins an ending, so `~\s` is the whole headword and an s.
+- In a headword, a label, a translation or a reference, any run of spaces of any kind is one plain
+  space. A definition's other words keep their no-break spaces.
 - An escaped space is kept as it is. It counts in a spelling.
 - Byte order marks, soft hyphens, zero-width spaces, word joiners and marks of direction are dropped
   wherever they are. Other invisible characters are kept and count in a spelling, since some shape

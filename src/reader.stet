@@ -8,7 +8,8 @@ import ./mistakes { Mistake, Problem }
 import ./names { Name, split_homograph }
 import ./outlines { Outline, Sense, SenseNumber, is_next, read_number }
 import ./symbols {
-  Symbol, enclosed, is_control, past, scan, split_before, term, trim, without_invisibles,
+  Symbol, enclosed, is_control, past, scan, split_before, term, trim, with_plain_spaces,
+  without_invisibles,
 }
 import ./tildes { Headword, read_headword }
 
@@ -255,7 +256,7 @@ fn Draft.read_derived_form(edit self, line: Line) -> Draft {
 
 fn read_name(written: [Symbol]) -> (Name, Headword) {
   (word, homograph) = split_homograph(written)
-  headword = read_headword(word)
+  headword = read_headword(with_plain_spaces(word))
   (Name { spelling: unicode.nfc(headword.spelling()), homograph }, headword)
 }
 

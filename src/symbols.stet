@@ -96,7 +96,26 @@ pub fn plain_text(symbols: [Symbol]) -> Text { Text.from_chars(characters(symbol
 
 // Returns a headword, a label or a translation as it's compared. An accented letter can be typed
 // as one character or two, and both are the same spelling.
-pub fn term(symbols: [Symbol]) -> Text { unicode.nfc(plain_text(trim(symbols))) }
+pub fn term(symbols: [Symbol]) -> Text { unicode.nfc(plain_text(with_plain_spaces(trim(symbols)))) }
+
+// Makes each run of spaces one plain space, so that a no-break space isn't another spelling.
+pub fn with_plain_spaces(symbols: [Symbol]) -> List<Symbol> {
+  // Only spaces are changed.
+  claim result.filter(symbol => not symbol.is_space())
+    == symbols.filter(symbol => not symbol.is_space())
+  claim every symbol in symbols { symbol.is_space() or result.has(symbol) }
+
+  var tidied = List<Symbol>()
+  for symbol in symbols {
+    if not symbol.is_space() {
+      tidied.push(symbol)
+    } else if not tidied.ends_with([Symbol.typed(' ')]) {
+      tidied.push(:typed(' '))
+    }
+  }
+
+  tidied
+}
 
 // What comes before a mark, or everything if it isn't there.
 pub spec fn up_to(symbols: [Symbol], mark: Char) -> [Symbol] {
