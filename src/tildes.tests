@@ -37,6 +37,10 @@ test "a bar needs a stem and an ending" {
 
 test "an ending can begin with a vowel sign" { expect expanded("लड़क|ा", "~ी") == "लड़की" }
 
+test "an ending can be attached by a non-joiner" {
+  expect expanded("schiff|en", "~\u{200c}fahrt") == "schiff\u{200c}fahrt"
+}
+
 test "an escaped letter or bar doesn't begin an ending" {
   expect expanded("moor|ing", `~\s ~\|`) == "moorings mooring|"
 }
