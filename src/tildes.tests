@@ -41,6 +41,16 @@ test "an ending can be attached by a non-joiner" {
   expect expanded("schiff|en", "~\u{200c}fahrt") == "schiff\u{200c}fahrt"
 }
 
+test "joiners don't change what a tilde stands for" (generated: Char, joins: List<Bool>) {
+  joiners = Text.from_chars(joins.map(is_joined => if is_joined { '\u{200d}' } else { '\u{200c}' }))
+  for next in ["", " s", "'s", "-", "2", "s", "ها", "ी", "\u{301}", "{generated}"] {
+    // A control character or a mark isn't plain words, with or without joiners.
+    words = plain_text(scan(next)) catch _ { continue }
+    word = expanded("moor|ing", "~{next}").trim_suffix(words)
+    expect expanded("moor|ing", "~{joiners}{next}") == word + joiners + words
+  }
+}
+
 test "an escaped letter or bar doesn't begin an ending" {
   expect expanded("moor|ing", `~\s ~\|`) == "moorings mooring|"
 }
