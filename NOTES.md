@@ -31,7 +31,8 @@ SPEC.md gives no notation, so README.md defines one. These choices in it are wor
 - An escaped space is kept as it is. It counts in a spelling.
 - Byte order marks, soft hyphens, zero-width spaces, word joiners and marks of direction are dropped
   wherever they are. Other invisible characters are kept and count in a spelling, since some shape
-  letters, as the zero-width joiner and non-joiner do.
+  letters, as the zero-width joiner and non-joiner do. Those two may stand between a tilde and its
+  ending.
 - Homograph numbers may have gaps, and a word may have one though no other shares its spelling.
 - A headword that ends in a superscript digit is refused, since it would look like a homograph.
   `m\²` is allowed.

@@ -43,8 +43,7 @@ pub fn Headword.expand(self, line: [Symbol]) -> List<Symbol> {
   var expanded = List<Symbol>()
   for at, symbol in line {
     match symbol {
-      :tilde if at + 1 < line.size and begins_ending(line[at + 1]) =>
-        expanded.append(literals(@stem))
+      :tilde if begins_ending(line[at + 1..]) => expanded.append(literals(@stem))
       :tilde | :double_tilde => expanded.append(literals(@stem) + literals(@ending))
       :typed(_) | :literal(_) => expanded.push(symbol)
     }
@@ -59,15 +58,18 @@ spec fn meaning(headword: Headword, line: [Symbol], at: Int) -> [Symbol] {
   if symbol is :typed(_) | :literal(_) { return [symbol] }
 
   stem = headword.stem.map(char => Symbol.literal(char))
-  is_derived = symbol is :tilde and line.get(at + 1) is some(next) and begins_ending(next)
+  is_derived = symbol is :tilde and begins_ending(line[at + 1..])
   if is_derived { stem } else { stem + headword.ending.map(char => Symbol.literal(char)) }
 }
 
-// A bar counts, for a derived form such as `~|ion` that keeps its headword's stem.
-fn begins_ending(symbol: Symbol) -> Bool {
-  :typed(char) = symbol else return false
+// A bar counts, for a derived form such as `~|ion` that keeps its headword's stem. A joiner only
+// shapes the letters beside it, so what follows it decides.
+fn begins_ending(rest: [Symbol]) -> Bool {
+  some(:typed(char)) = rest.first_where(symbol => not is_joiner(symbol)) else return false
   char == '|' or unicode.is_letter(char) or is_combining(char)
 }
+
+fn is_joiner(symbol: Symbol) -> Bool { symbol is :typed('\u{200c}' | '\u{200d}') }
 
 fn is_combining(char: Char) -> Bool { unicode.category(char) is :nonspacing_mark | :spacing_mark }
 
