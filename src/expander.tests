@@ -222,6 +222,13 @@ test "a no-break space doesn't make another spelling" {
   expect reverse_of([`a: {nœud plat}`, "b: \{nœud\u{a0}plat}"]) == ["nœud plat → a; b"]
 }
 
+test "a message escapes the marks in a name that it tells you to write" {
+  expect problems(`C\#^1: a` + "\n" + `C\#^2: <C\#>`)
+    == [`2: the reference could mean C\#^1 or C\#^2`]
+  expect problems(`3\:1 tackle: a` + "\n" + `3\:1 tackle: b`)[0]
+    .ends_with(`as in 3\:1 tackle^1 and 3\:1 tackle^2`)
+}
+
 const example: [u8] = embed "../examples/boating.txt"
 
 table Damage      | byte: u8 {
