@@ -174,6 +174,28 @@ test "a name that's used twice is reported with both of its lines" (
   ]
 }
 
+const name_chars = "aя1.,+#:[]\{}<>|^~⁓\\² \u{a0}"
+
+test "the names that messages suggest mend the mistakes" (first: u8, others: [u8?; 4]) {
+  choices = name_chars.char_list()
+  picks = [first].list() + others.filter_map(pick => pick)
+  chars = picks.map(pick => choices[Int(pick) % choices.size])
+  word = Text.from_chars(chars)
+  escaped = chars.map(char => "\\{char}").join("")
+
+  advice = reported("{escaped}: x\n{escaped}: y")[0]
+  headwords = names_in(advice, "as in ", " and ")
+  entries = "{headwords[0]}: x\n{headwords[1]}: y\n"
+  references = names_in(reported("{entries}z: <{escaped}>")[0], "could mean ", " or ")
+  expect expander.expand("{entries}z: <{references[0]}> <{references[1]}>")
+    .contains("    → {word}¹: x\n    → {word}²: y\n")
+}
+
+fn names_in(message: Str, lead: Str, separator: Str) -> List<Text> {
+  names = message.cut_text(lead).1 else panic("the message suggests no names")
+  names.split_text(separator).map(name => "{name}")
+}
+
 test "the first line that isn't UTF-8 is reported" (plan: Plan, page: Page, picks: [u8; 2]) {
   var lines = lines_of(plan.model())
   places = picks.map(pick => Int(pick) % lines.size)
