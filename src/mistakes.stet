@@ -1,4 +1,5 @@
 // What can be wrong in a glossary, and the words that tell its compiler how to mend it.
+import ./names { typed_headword }
 
 pub type Mistake =
   | not_utf8
@@ -49,8 +50,8 @@ pub fn Mistake.message(self) -> Text {
     :undefined => "there's no definition here, and no sense beneath it"
     :bad_homograph => "expected a homograph number after ^, as in bow^2"
     :typed_superscript => `write a homograph number as in bow^2 (or \² if it's part of the word)`
-    :same_name(word, line) =>
-      "\"{word}\" is also on line {line}: give each its own number, as in {word}^1 and {word}^2"
+    :same_name(word, line) => "\"{word}\" is also on line {line}: give each its own number, "
+      + "as in {typed_headword(word)}^1 and {typed_headword(word)}^2"
     :bad_reference => "expected a reference such as <stern>, <bow^1 #2.1> or <#2>"
     :unknown_entry(name) => "there's no entry \"{name}\""
     :ambiguous(choices) => "the reference could mean {choices.join(" or ")}"

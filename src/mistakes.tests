@@ -131,6 +131,9 @@ fn replaced(lines: [Text], at: Int, line: Str) -> List<Text> {
   changed
 }
 
+// A comma is only a mark in a label.
+fn typed(spelling: Str) -> Text { escape(spelling).replace(`\,`, ",") }
+
 type Broken = no_entry | no_homograph | no_sense | ambiguous
 
 test "each broken reference is reported on its line" (
@@ -147,7 +150,7 @@ test "each broken reference is reported on its line" (
       (reference, message): (Str, Text) = match broken {
         :no_entry => ("<Twin^1>", `there's no entry "Twin^1"`)
         :no_homograph => ("<twin^3>", `there's no entry "twin^3"`)
-        :no_sense => ("<#999>", "\"{row.spelling()}{model.caret(row)}\" has no sense 999")
+        :no_sense => ("<#999>", "\"{typed(row.spelling())}{model.caret(row)}\" has no sense 999")
         :ambiguous => ("<twin>", "the reference could mean twin^1 or twin^2")
       }
 
@@ -170,7 +173,7 @@ test "a name that's used twice is reported with both of its lines" (
   lines = lines_of(model) + ["{escape(row.whole)}{model.caret(row)}: x"]
   expect reported(page.text(lines)) == [
     "{page.line_number(lines.size - 1)}: \"{word}\" is also on line {page.line_number(row.entry)}: "
-      + "give each its own number, as in {word}^1 and {word}^2",
+      + "give each its own number, as in {typed(word)}^1 and {typed(word)}^2",
   ]
 }
 
