@@ -21,6 +21,13 @@ fn main() -> u8 {
   claim never uses Stdout except [io.with_stdout, cli.read, cli.report]
   claim if expander.expand failed _ { result == 1 }
 
+  // Apart from --help, exit code 0 means that all that was read was expanded and printed in full.
+  claim if result == 0 {
+    cli.read failed _ or any expander.expand(_, _) returned text { io.printed() == text.bytes }
+  }
+
+  claim before expander.expand(given, _) { io.Reader.read_all returned given }
+
   options = cli.read<Options>("expand-entries") catch e { return cli.report(e) }
   input = io.reader_or_stdin(options.file?.path()).read_all() catch e {
     return io.report(2, "expand-entries: {e}")
