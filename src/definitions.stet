@@ -127,6 +127,8 @@ fn read_reference(symbols: [Symbol], owner: Name) -> Reference {
   }
 
   (written, sense) = split_before(symbols, ['#'])
+  prove written == named
+  prove if past(symbols, '#') is some(digits) { not sense.is_empty() and digits == sense[1..] }
   number: SenseNumber = if sense.is_empty() {
     []
   } else {

@@ -65,13 +65,18 @@ fn read_glossary(input: [u8]) -> Glossary {
     }
   }
 
-  var reading = reader.read(input), glossary = Glossary()
-  for entry in take reading.entries {
+  reading = reader.read(input)
+  var problems = take reading.problems, glossary = Glossary()
+  for at, entry in take reading.entries {
+    invariant if problems.is_empty() {
+      every done in found.entries[..at] { glossary.has(done) }
+    }
+
     line = entry.line
-    glossary.add(entry) catch mistake { reading.problems.push(Problem { line, mistake }) }
+    glossary.add(entry) catch mistake { problems.push(Problem { line, mistake }) }
   }
 
-  reject_any(reading.problems)
+  reject_any(problems)
   glossary
 }
 
