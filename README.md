@@ -39,11 +39,12 @@ naviguer → navigate (sense 1) [nautical, dated]
 
 If the glossary has mistakes, it prints nothing, lists them on standard error as `FILE:LINE: what's
 wrong`, and exits with 1. It exits with 2 for a wrong option or a file that can't be read, and with
-3 if the output couldn't be written.
+3 if the output couldn't be written. A closed pipe, as after `| head`, ends it quietly with 141.
 
 ## The notation
-A glossary is UTF-8 text. Blank lines, and lines that begin with `#`, are passed over. Each other
-line is one of these, and can be of any length:
+A glossary is UTF-8 text. Blank lines, and lines that begin with `#`, are passed over, so write a
+headword such as "#1 genoa" as `\#1 genoa`. Each other line is one of these, and can be of any
+length:
 
 | Line | What it is |
 |-|-|
@@ -81,25 +82,32 @@ running out of memory.
   the numbered senses. Other entries inherit none. Splitting `[a, b]` into labels is only tested.
 - **Brackets.** A pair of brackets opens and closes only at marks that aren't escaped. A definition
   has a translation for each `{…}` and a reference for each `<…>`, and no others. Reading the
-  backslashes, and treating the two ways to type an accent as one, are only tested.
+  backslashes is only tested.
 - **Homographs.** Adding an entry never replaces or changes another. It's refused exactly when it
   shares a spelling and the two can't be told apart by their numbers. No entry is lost or made up
   between reading and sorting.
 - **References.** `<#2>` names the entry that it's written in, with its homograph number, and any
   other reference has the name that was written. A reference resolves exactly when one entry fits
   its name and that entry has the sense, and it resolves to that entry.
-- **The reverse list** links a translation to a sense exactly when that sense marks it.
+- **The reverse list** links a translation to a sense exactly when that sense marks it. That the
+  list is made from all the entries is only tested.
 - **Mistakes.** If a mistake of notation is found, two entries can't be told apart or any reference
   doesn't resolve, no dictionary is printed and the exit code is 1, with or without `--only`.
+  Refusing a control character in a comment or a blank line is only tested.
+- **Success.** Apart from `--help`, exit code 0 means that the whole input was read and expanded,
+  and that the resulting text was printed in full, with nothing else.
 
-The proofs stop before the page is laid out. So these are only tested:
+The proofs take spellings as given, and leave out how the page is laid out. So these are only tested:
+- Which spellings are the same: dropping invisible characters, and treating all kinds of space, or
+  the two ways to type an accent, as one.
+- The "Derived from" and "Derived forms" lines, and which section `--only` prints.
 - Alphabetical order, and that the printed text shows the senses, labels, quotes and links above.
 - That a whole valid glossary is accepted, and that each mistake of notation is found.
 - Each mistake's line and message.
 
 The tests compare the whole output with a separate model's on generated glossaries, which have
-escapes, accents, Cyrillic, and tildes in labels, translations and references. They put mistakes in
-those glossaries and expect each on its own line, and they try damaged input. Scripts run the built
-program on 100,000 entries, and on 50,000 mistakes.
+escapes, accents, Cyrillic, odd spaces, invisible characters, and tildes in labels, translations and
+references. They put mistakes in those glossaries and expect each on its own line, and they try
+damaged input. Scripts run the built program on 100,000 entries, and on 50,000 mistakes.
 
 One rule is also checked at run time: printing a reference that doesn't resolve would panic.
