@@ -10,6 +10,22 @@ SPEC.md gives no notation, so README.md defines one. These choices in it are wor
   is "celestial navigation". Some dictionaries keep the main headword all the way through.
 - **Does a derived form inherit labels?** Here, it takes those on its headword's line, since it
   stands beneath that line, and none from the headword's numbered senses.
+- **Should the depth of an indent count?** Here, it never does. After `+ ~or` and its sense 1, a
+  sense 2 is the form's, even if it lines up with the headword's senses. And `+ ~ly`, indented under
+  "sail"'s `+ ~or`, is "sailly". Such lines could be refused, or read by their indent.
+- **Should `#` need a space to begin a comment?** Here, no. So an unescaped headword `#1 genoa` is
+  a comment, and its senses join the entry above if their numbers fit. So do those of a headword
+  that was commented out alone. Requiring a space would catch the first, but refuse `#note`.
+- **Should a derived form keep its headword's bar?** Here, it has only its own. Under `navigat|e`,
+  `+ circum~: ~ion` gives "circumnavigateion", unless it's written `+ circum~|e`.
+- **What begins an ending?** Here, an unescaped letter or accent. So `~\s` and `~(s)` have the whole
+  headword. `~ʼs` has the stem, since that apostrophe, U+02BC, is a letter, unlike `'` and `’`.
+- **May two entries print alike?** Here, `m\²` and `m^2` are kept apart, but both print as m².
+  Such a pair could be refused.
+- **May a colon follow a sense's labels, as it does a headword's?** Here, it's part of the
+  definition, so `1 [old]: x` prints as "1 [old] : x". It could be dropped or refused.
+- **Will there be Arabic or Hebrew text?** Marks of direction are dropped even in a definition,
+  which can move its punctuation on the page. They could be kept there.
 
 ## Rules that must always hold
 1. A label applies to its own sense and those beneath it, and never to a neighbor.
