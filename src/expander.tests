@@ -229,6 +229,18 @@ test "a message escapes the marks in a name that it tells you to write" {
     .ends_with(`as in 3\:1 tackle^1 and 3\:1 tackle^2`)
 }
 
+test "a headword's senses can't go on after a derived form" {
+  glossary = """
+    sail
+      1 a sheet of cloth: \{voile}
+      + ~or [person]
+        1 one of a crew: \{marin}
+      {each("2", "1.1", "7")} a trip under ~: \{sortie}
+    """
+  expect problems(glossary)
+    == ["5: move this sense above the derived forms, or indent it more than its form's +"]
+}
+
 const example: [u8] = embed "../examples/boating.txt"
 
 table Damage      | byte: u8 {
