@@ -115,12 +115,12 @@ test "a lost indent, a wrong number or a lost definition is reported on its line
 
   // This skips a level, since the sense that it would be beneath is gone.
   skipping = "{row.dotted()}.1"
-  problems = reported(page.text(replaced(lines, at, "  {skipping} x")))
+  problems = reported(page.text(replaced(lines, at, "{row.indent}{skipping} x")))
   expect problems.size == 1
   expect problems[0].starts_with("{number}: sense {skipping} is out of order")
 
   if not model.rows.any(other => other.above == at) {
-    expect reported(page.text(replaced(lines, at, "  {row.dotted()} [a]")))
+    expect reported(page.text(replaced(lines, at, "{row.indent}{row.dotted()} [a]")))
       == ["{number}: there's no definition here, and no sense beneath it"]
   }
 }
@@ -129,6 +129,56 @@ fn replaced(lines: [Text], at: Int, line: Str) -> List<Text> {
   var changed = copy lines
   changed[at] = line
   changed
+}
+
+table Indent    | text: Str      | columns: Int {
+  one           | " "            | 1
+  wide          | "\u{3000}"     | 1
+  two           | "  "           | 2
+  no_break      | "\u{a0}\u{a0}" | 2
+  seven         | "       "      | 7
+  eight         | "        "     | 8
+  tab           | "\t"           | 8
+  seven_and_tab | "       \t"    | 8
+  tab_and_one   | "\t "          | 9
+  eight_and_tab | "        \t"   | 16
+  two_tabs      | "\t\u{2009}\t" | 16
+}
+
+// What's wrong with a row's indent, if anything.
+fn indent_mistake(model: Model, indents: [Indent], at: Int) -> Str? {
+  row = model.rows[at]
+  is_in_form = model.rows[row.entry].above is not none
+  if is_in_form and row.entry != at and indents[at].columns <= indents[row.entry].columns {
+    return "move this sense above the derived forms, or indent it more than its form's +"
+  }
+
+  none
+}
+
+test "an indent that misleads is reported, and no other changes the output" (
+  plan: Plan,
+  page: Page,
+  choices: [Indent; 11],
+) {
+  model = plan.model()
+  indents = List.filled_by(model.rows.size, at => choices[at % choices.size])
+  var lines = lines_of(model), expected = List<Text>(), is_first = true
+  for at, row in model.rows {
+    if row.above is none {
+      is_first = true
+      continue
+    }
+
+    lines[at] = indents[at].text + lines[at].trim_start()
+    if is_first and indent_mistake(model, indents, at) is some(message) {
+      expected.push("{page.line_number(at)}: {message}")
+      is_first = false
+    }
+  }
+
+  expect reported(page.text(lines)) == expected
+  if expected.is_empty() { expect expander.expand(page.text(lines)) == model.output() }
 }
 
 // A comma is only a mark in a label.

@@ -68,6 +68,7 @@ pub data Row {
   entry: Int,   // This is the row that begins the entry.
   above: Int?,  // This is the row that it's directly beneath.
   number: List<Int>,
+  indent: Text,
   written: Text,
   whole: Text,
   stem: Text,
@@ -84,6 +85,7 @@ fn rows_of(steps: [(Step, Content)]) -> List<Row> {
         entry: at,
         above: none,
         number: [],
+        indent: "",
         written: word.written,
         whole: word.whole,
         stem: word.stem,
@@ -95,7 +97,8 @@ fn rows_of(steps: [(Step, Content)]) -> List<Row> {
         entry: at,
         above: main,
         number: [],
-        written: "  + ~in|g",
+        indent: "  ",
+        written: "+ ~in|g",
         whole: stem + "g",
         stem,
         content,
@@ -109,7 +112,9 @@ fn rows_of(steps: [(Step, Content)]) -> List<Row> {
       }
 
       siblings = rows.count(row => row.above == above and not row.number.is_empty())
-      rows.push(Row { ..rows[above], above, number: rows[above].number + [siblings + 1], content })
+      number = rows[above].number + [siblings + 1]
+      indent = rows[rows[above].entry].indent + "  "
+      rows.push(Row { ..rows[above], above, number, indent, content })
     }
   }
 
@@ -189,9 +194,9 @@ pub fn Model.line(self, row: Row) -> Text {
   list = row.own_labels().map(label => label.written()).join(separator)
   labels = if list == "" { "" } else { " [{list}]" }
   var text = if row.number.is_empty() {
-    "{row.written}{@caret(row)}{labels}: x"
+    "{row.indent}{row.written}{@caret(row)}{labels}: x"
   } else {
-    "  {row.dotted()}{labels} x"
+    "{row.indent}{row.dotted()}{labels} x"
   }
 
   for piece in row.pieces() {

@@ -13,6 +13,8 @@ import ./symbols {
 }
 import ./tildes { Headword, read_headword }
 
+const tab_width = 8
+
 pub data Reading { entries: List<Entry> = [], problems: List<Problem> = [] }
 
 data Line { number: Int, text: Str }
@@ -49,6 +51,11 @@ fn read_lines(lines: [Line]) -> Reading {
 
   // No entry has a sense that wasn't written under it.
   claim every entry in result.entries { has_only_its_lines(entry, lines) }
+
+  // Unless a mistake is reported, no line's indent puts it under another word than its own.
+  claim if result.problems.is_empty() {
+    every at in 0..lines.size { is_beneath_its_form(lines, at) }
+  }
 
   var reading = Reading {}, start = 0
   while start < lines.size {
@@ -113,6 +120,17 @@ fn content_lines(all: [Str]) -> List<Line> {
 
 fn Line.is_indented(self) -> Bool {
   not unicode.split_prefix_where(@text, c => c.is_space()).0.is_empty()
+}
+
+// The width of the indent, in columns.
+fn Line.indent(self) -> Int {
+  var columns = 0
+  for char in @text.chars {
+    if not char.is_space() { break }
+    columns += if char == '\t' { tab_width - columns % tab_width } else { 1 }
+  }
+
+  columns
 }
 
 fn Line.first_word(self) -> Str {

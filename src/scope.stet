@@ -15,6 +15,15 @@ spec fn head_line(lines: [Line], at: Int) -> Line fails Mistake {
     else fail :no_headword_yet
 }
 
+// A sense goes to a derived form only if it's indented beneath that form.
+spec fn is_beneath_its_form(lines: [Line], at: Int) -> Bool {
+  opaque
+  head_line(lines, at) returns head
+    and if head.is_indented() and not lines[at].is_derived_form() {
+      lines[at].indent() > head.indent()
+    }
+}
+
 // A derived form is spelled from the main headword, and never from another form.
 spec fn word_in_scope(lines: [Line], at: Int) -> (Name, Headword) fails Mistake {
   opaque
