@@ -10,8 +10,7 @@ SPEC.md gives no notation, so README.md defines one. These choices in it are wor
   is "celestial navigation". Some dictionaries keep the main headword all the way through.
 - **Does a derived form inherit labels?** Here, it takes those on its headword's line, since it
   stands beneath that line, and none from the headword's numbered senses.
-- **Should the depth of an indent count?** Here, it never does. After `+ ~or` and its sense 1, a
-  sense 2 is the form's, even if it lines up with the headword's senses. And `+ ~ly`, indented under
+- **Should the depth of a derived form's indent count?** Here, `+ ~ly`, indented under
   "sail"'s `+ ~or`, is "sailly". Such lines could be refused, or read by their indent.
 - **Should `#` need a space to begin a comment?** Here, no. So an unescaped headword `#1 genoa` is
   a comment, and its senses join the entry above if their numbers fit. So do those of a headword
@@ -34,6 +33,7 @@ SPEC.md gives no notation, so README.md defines one. These choices in it are wor
 4. A reference leads to the very sense that it names. If it could mean two words, or none, I'm told.
 5. Every translation that I marked leads back to its own headword and sense, and to no other.
 6. If my glossary has a mistake, I'm told its line, and get no half-right dictionary.
+7. A sense goes to a derived form only if I indented it beneath that form.
 
 ## Other rules
 - Entries and translations are sorted letter by letter, ignoring case, accents, spaces and

@@ -89,7 +89,7 @@ test "a derived form that shares a spelling needs a number too" {
 test "a derived form is indented, and its senses start again from 1" {
   expect problems("row: to ~\n+ rower: one who rows")
     == [`2: indent a sense or a derived form (or begin with \ if it's a headword)`]
-  expect problems("row\n  1 to ~\n  + ~er\n  2 a line")
+  expect problems("row\n  1 to ~\n  + ~er\n    2 a line")
     == ["4: sense 2 is out of order: expected 1"]
 }
 

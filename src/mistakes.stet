@@ -18,6 +18,7 @@ pub type Mistake =
   | no_headword_yet
   | not_a_sense
   | unindented_sense
+  | sense_outside_form
   | undefined
   | bad_homograph
   | typed_superscript
@@ -47,6 +48,8 @@ pub fn Mistake.message(self) -> Text {
     :no_headword_yet => "this line is indented, but there's no headword above it"
     :not_a_sense => "an indented line begins with a sense number, such as 2 or 2.1, or with +"
     :unindented_sense => `indent a sense or a derived form (or begin with \ if it's a headword)`
+    :sense_outside_form =>
+      "move this sense above the derived forms, or indent it more than its form's +"
     :undefined => "there's no definition here, and no sense beneath it"
     :bad_homograph => "expected a homograph number after ^, as in bow^2"
     :typed_superscript => `write a homograph number as in bow^2 (or \² if it's part of the word)`

@@ -165,17 +165,24 @@ fn read_block(lines: [Line], start: Int, end: Int) -> List<Entry> {
     every entry in result { has_only_its_lines(entry, lines) }
   }
 
+  claim if succeeds {
+    every at in start..end { is_beneath_its_form(lines, at) }
+  }
+
   main = read_main(lines[start], lines[..start].last()) catch mistake {
     fail lines[start].problem(mistake)
   }
 
-  var drafts: List<Draft> = [main]
+  var drafts: List<Draft> = [main], form_indent: Int? = none
   prove word_in_scope(lines, start) returns word and word == drafts[0].word()
   prove inherited_labels(lines, start) returns labels and labels.is_empty()
   prove has_line(drafts[0].entry, lines, start)
   for at in start + 1..end {
     invariant has_read(drafts, lines, start, at)
+    invariant is_form_indent(form_indent, lines, at - 1)
+    invariant every done in start..at { is_beneath_its_form(lines, done) }
 
+    check_indent(edit form_indent, lines, at) catch mistake { fail lines[at].problem(mistake) }
     read_indented(edit drafts, lines, start, at) catch mistake { fail lines[at].problem(mistake) }
   }
 
@@ -188,6 +195,23 @@ fn read_block(lines: [Line], start: Int, end: Int) -> List<Entry> {
   }
 
   entries
+}
+
+// Refuses a line whose indent would put it under one word, when it's read as another's.
+// `form_indent` is that of the headword's latest derived form, if it has had one.
+fn check_indent(edit form_indent: Int?, lines: [Line], at: Int) {
+  proved require 0 < at < lines.size and lines[at].is_indented()
+  proved require is_form_indent(form_indent, lines, at - 1)
+  claim if succeeds { is_form_indent(form_indent, lines, at) }
+  claim if succeeds { is_beneath_its_form(lines, at) }
+
+  line = lines[at]
+  if line.is_derived_form() {
+    form_indent = line.indent()
+  } else if form_indent is some(form) and line.indent() <= form {
+    if read_number(line.first_word()) is none { fail Mistake.not_a_sense }
+    fail Mistake.sense_outside_form
+  }
 }
 
 // The first draft is the headword's, and the last is the one in scope.

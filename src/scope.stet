@@ -24,6 +24,13 @@ spec fn is_beneath_its_form(lines: [Line], at: Int) -> Bool {
     }
 }
 
+// Whether this is the indent of the derived form that's in scope, or none if a headword is.
+spec fn is_form_indent(indent: Int?, lines: [Line], at: Int) -> Bool {
+  opaque
+  head_line(lines, at) returns head
+    and if head.is_indented() { indent == head.indent() } else { indent is none }
+}
+
 // A derived form is spelled from the main headword, and never from another form.
 spec fn word_in_scope(lines: [Line], at: Int) -> (Name, Headword) fails Mistake {
   opaque
