@@ -241,6 +241,15 @@ test "a headword's senses can't go on after a derived form" {
     == ["5: move this sense above the derived forms, or indent it more than its form's +"]
 }
 
+test "a derived form can't be indented beneath another form, or beneath a sense" {
+  message =
+    "a derived form belongs to the headword, and should be lined up with its senses and forms"
+  expect problems("sail: to travel\n  + ~or\n    + ~ly") == ["3: {message}"]
+  expect problems(
+    "sail\n  1 a sheet of cloth\n  2 [dated] a ship\n\t+ ~er: a ship, as to her speed"
+  ) == ["4: {message}"]
+}
+
 const example: [u8] = embed "../examples/boating.txt"
 
 table Damage      | byte: u8 {
