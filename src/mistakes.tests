@@ -153,6 +153,15 @@ fn indent_mistake(model: Model, indents: [Indent], at: Int) -> Str? {
     return "move this sense above the derived forms, or indent it more than its form's +"
   }
 
+  if is_in_form and row.entry == at {
+    for earlier, other in model.rows[..at] {
+      sets_limit = other.above == row.above and (other.number.is_empty() or other.number == [1])
+      if sets_limit and indents[at].columns > indents[earlier].columns {
+        return "a derived form belongs to the headword, and should be lined up with its senses and forms"
+      }
+    }
+  }
+
   none
 }
 

@@ -54,7 +54,7 @@ fn read_lines(lines: [Line]) -> Reading {
 
   // Unless a mistake is reported, no line's indent puts it under another word than its own.
   claim if result.problems.is_empty() {
-    every at in 0..lines.size { is_beneath_its_form(lines, at) }
+    every at in 0..lines.size { is_beneath_its_form(lines, at) and is_lined_up(lines, at) }
   }
 
   var reading = Reading {}, start = 0

@@ -24,6 +24,19 @@ spec fn is_beneath_its_form(lines: [Line], at: Int) -> Bool {
     }
 }
 
+// A derived form isn't indented more than the first line beneath its headword, which is sense 1 if
+// the headword has senses, or more than any of that headword's earlier forms.
+spec fn is_lined_up(lines: [Line], at: Int) -> Bool {
+  opaque
+  0 <= at < lines.size and every above in 1..at {
+    if lines[at].is_derived_form()
+        and (lines[above].is_derived_form() or not lines[above - 1].is_indented())
+        and every between in above..at + 1 { lines[between].is_indented() } {
+      lines[at].indent() <= lines[above].indent()
+    }
+  }
+}
+
 // Whether this is the indent of the derived form that's in scope, or none if a headword is.
 spec fn is_form_indent(indent: Int?, lines: [Line], at: Int) -> Bool {
   opaque
