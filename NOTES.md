@@ -10,8 +10,6 @@ SPEC.md gives no notation, so README.md defines one. These choices in it are wor
   is "celestial navigation". Some dictionaries keep the main headword all the way through.
 - **Does a derived form inherit labels?** Here, it takes those on its headword's line, since it
   stands beneath that line, and none from the headword's numbered senses.
-- **Should the depth of a derived form's indent count?** Here, `+ ~ly`, indented under
-  "sail"'s `+ ~or`, is "sailly". Such lines could be refused, or read by their indent.
 - **Should `#` need a space to begin a comment?** Here, no. So an unescaped headword `#1 genoa` is
   a comment, and its senses join the entry above if their numbers fit. So do those of a headword
   that was commented out alone. Requiring a space would catch the first, but refuse `#note`.

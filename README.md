@@ -53,8 +53,9 @@ length:
 | `+ ~ion [labels]: definition` | A derived form, also indented. It becomes an entry of its own, and needs no definition. The senses that follow it are its own, and start again at 1. |
 
 A sense that follows a derived form has to be indented more than that form's `+`, so a headword's
-own senses go above its derived forms. A tab reaches the next multiple of eight columns, and any
-other space is one column.
+own senses go above its derived forms. A derived form always belongs to the headword, so its `+`
+may not be indented more than the headword's sense 1, or than an earlier `+` under that headword. A
+tab reaches the next multiple of eight columns, and any other space is one column.
 
 | Mark | What it means |
 |-|-|

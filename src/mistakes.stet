@@ -19,6 +19,7 @@ pub type Mistake =
   | not_a_sense
   | unindented_sense
   | sense_outside_form
+  | nested_form
   | undefined
   | bad_homograph
   | typed_superscript
@@ -50,6 +51,8 @@ pub fn Mistake.message(self) -> Text {
     :unindented_sense => `indent a sense or a derived form (or begin with \ if it's a headword)`
     :sense_outside_form =>
       "move this sense above the derived forms, or indent it more than its form's +"
+    :nested_form =>
+      "a derived form belongs to the headword, and should be lined up with its senses and forms"
     :undefined => "there's no definition here, and no sense beneath it"
     :bad_homograph => "expected a homograph number after ^, as in bow^2"
     :typed_superscript => `write a homograph number as in bow^2 (or \² if it's part of the word)`

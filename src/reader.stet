@@ -166,7 +166,7 @@ fn read_block(lines: [Line], start: Int, end: Int) -> List<Entry> {
   }
 
   claim if succeeds {
-    every at in start..end { is_beneath_its_form(lines, at) }
+    every at in start..end { is_beneath_its_form(lines, at) and is_lined_up(lines, at) }
   }
 
   main = read_main(lines[start], lines[..start].last()) catch mistake {
@@ -179,10 +179,15 @@ fn read_block(lines: [Line], start: Int, end: Int) -> List<Entry> {
   prove has_line(drafts[0].entry, lines, start)
   for at in start + 1..end {
     invariant has_read(drafts, lines, start, at)
-    invariant is_form_indent(form_indent, lines, at - 1)
-    invariant every done in start..at { is_beneath_its_form(lines, done) }
+    invariant is_form_indent(form_indent, lines, start, at - 1)
+    invariant every done in start..at {
+      is_beneath_its_form(lines, done) and is_lined_up(lines, done)
+    }
 
-    check_indent(edit form_indent, lines, at) catch mistake { fail lines[at].problem(mistake) }
+    check_indent(edit form_indent, lines, start, at) catch mistake {
+      fail lines[at].problem(mistake)
+    }
+
     read_indented(edit drafts, lines, start, at) catch mistake { fail lines[at].problem(mistake) }
   }
 
@@ -199,14 +204,18 @@ fn read_block(lines: [Line], start: Int, end: Int) -> List<Entry> {
 
 // Refuses a line whose indent would put it under one word, when it's read as another's.
 // `form_indent` is that of the headword's latest derived form, if it has had one.
-fn check_indent(edit form_indent: Int?, lines: [Line], at: Int) {
-  proved require 0 < at < lines.size and lines[at].is_indented()
-  proved require is_form_indent(form_indent, lines, at - 1)
-  claim if succeeds { is_form_indent(form_indent, lines, at) }
-  claim if succeeds { is_beneath_its_form(lines, at) }
+fn check_indent(edit form_indent: Int?, lines: [Line], start: Int, at: Int) {
+  proved require 0 <= start < at < lines.size and not lines[start].is_indented()
+  proved require every i in start + 1..at + 1 { lines[i].is_indented() }
+  proved require is_form_indent(form_indent, lines, start, at - 1)
+  claim if succeeds { is_form_indent(form_indent, lines, start, at) }
+  claim if succeeds { is_beneath_its_form(lines, at) and is_lined_up(lines, at) }
 
   line = lines[at]
   if line.is_derived_form() {
+    // No earlier form is further left than the latest, and nor is sense 1, which comes first.
+    limit = form_indent else lines[start + 1].indent()
+    if line.indent() > limit { fail Mistake.nested_form }
     form_indent = line.indent()
   } else if form_indent is some(form) and line.indent() <= form {
     if read_number(line.first_word()) is none { fail Mistake.not_a_sense }

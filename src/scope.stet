@@ -37,11 +37,17 @@ spec fn is_lined_up(lines: [Line], at: Int) -> Bool {
   }
 }
 
-// Whether this is the indent of the derived form that's in scope, or none if a headword is.
-spec fn is_form_indent(indent: Int?, lines: [Line], at: Int) -> Bool {
+// Whether this is the indent of the derived form that's in scope, or none if a headword is. No form
+// since the headword at `start` is further left, and nor is the first line beneath it.
+spec fn is_form_indent(indent: Int?, lines: [Line], start: Int, at: Int) -> Bool {
   opaque
-  head_line(lines, at) returns head
-    and if head.is_indented() { indent == head.indent() } else { indent is none }
+  0 <= start
+    and head_line(lines, at) returns head
+    and (if head.is_indented() { indent == head.indent() } else { indent is none })
+    and (if indent is some(latest) { start < at and latest <= lines[start + 1].indent() })
+    and every above in start + 1..at + 1 {
+      if lines[above].is_derived_form() { indent is some(form) and form <= lines[above].indent() }
+    }
 }
 
 // A derived form is spelled from the main headword, and never from another form.
