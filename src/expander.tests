@@ -250,6 +250,11 @@ test "a derived form can't be indented beneath another form, or beneath a sense"
   ) == ["4: {message}"]
 }
 
+test "a headword that begins with # can't pass for a comment" {
+  expect problems("jib [dated]: a foresail\n#1 genoa\n  1 the largest ~: \{génois}")
+    == [`2: write "# " to begin a comment, or \# to begin a headword`]
+}
+
 const example: [u8] = embed "../examples/boating.txt"
 
 table Damage      | byte: u8 {
