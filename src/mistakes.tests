@@ -1,5 +1,6 @@
 // Puts mistakes in generated glossaries, and expects each to be reported on its own line, and
 // nothing else to be.
+import unicode
 import ./expander
 import ./model { Model, Plan, escape }
 
@@ -188,6 +189,32 @@ test "an indent that misleads is reported, and no other changes the output" (
 
   expect reported(page.text(lines)) == expected
   if expected.is_empty() { expect expander.expand(page.text(lines)) == model.output() }
+}
+
+test "a line that begins with # is a comment, unless it could be a headword" (
+  plan: Plan,
+  page: Page,
+  pick: u8,
+  choice: u8,
+  generated: Char,
+) {
+  model = plan.model()
+  lines = lines_of(model)
+  at = Int(pick) % (lines.size + 1)
+  chars = "{generated}aЯ帆0٣ \u{a0}#-½".char_list()
+  char = chars[Int(choice) % chars.size]
+  kind = unicode.category(char).label
+  if kind is "Cc" | "Zl" | "Zp" and char != '\t' { return }  // Even a comment can't have these.
+
+  for indent in ["", " ", "\u{3000}"] {
+    input = page.text(lines[..at] + ["{indent}#{char} x"] + lines[at..])
+    if indent == "" and (kind.starts_with("L") or kind == "Nd") {
+      message = `write "# " to begin a comment, or \# to begin a headword`
+      expect reported(input) == ["{page.line_number(at)}: {message}"]
+    } else {
+      expect expander.expand(input) == model.output()
+    }
+  }
 }
 
 // A comma is only a mark in a label.
