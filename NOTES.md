@@ -10,9 +10,6 @@ SPEC.md gives no notation, so README.md defines one. These choices in it are wor
   is "celestial navigation". Some dictionaries keep the main headword all the way through.
 - **Does a derived form inherit labels?** Here, it takes those on its headword's line, since it
   stands beneath that line, and none from the headword's numbered senses.
-- **Should `#` need a space to begin a comment?** Here, no. So an unescaped headword `#1 genoa` is
-  a comment, and its senses join the entry above if their numbers fit. So do those of a headword
-  that was commented out alone. Requiring a space would catch the first, but refuse `#note`.
 - **Should a derived form keep its headword's bar?** Here, it has only its own. Under `navigat|e`,
   `+ circum~: ~ion` gives "circumnavigateion", unless it's written `+ circum~|e`.
 - **What begins an ending?** Here, an unescaped letter or accent. So `~\s` and `~(s)` have the whole
@@ -56,6 +53,8 @@ SPEC.md gives no notation, so README.md defines one. These choices in it are wor
 - A sense needs a definition or a sense beneath it. Its number may end with a period.
 - An unindented line that begins with `+`, or with a sense number that could follow the line above,
   is refused as a slip. Other headwords may begin with a number.
+- An unindented `#` before a letter or a decimal digit of any script is a faulty headword. It ends
+  the entry above, and the indented lines beneath it add no mistakes. `#½` begins a comment.
 - Beneath a sense, each reference quotes its target's definition, if it has one. Quotes go one level
   deep, so references may form a circle, and that isn't reported.
 - A translation that one sense marks twice is listed once. With no translations, the reverse list

@@ -42,9 +42,14 @@ wrong`, and exits with 1. It exits with 2 for a wrong option or a file that can'
 3 if the output couldn't be written. A closed pipe, as after `| head`, ends it quietly with 141.
 
 ## The notation
-A glossary is UTF-8 text. Blank lines, and lines that begin with `#`, are passed over, so write a
-headword such as "#1 genoa" as `\#1 genoa`. Each other line is one of these, and can be of any
-length:
+A glossary is UTF-8 text. Blank lines are passed over, and so are comments, which begin with `#`.
+But an unindented `#` with a letter or a digit right after it is a mistake: write `# note` for a
+comment, or `\#1 genoa` for a headword.
+
+A headword that's commented out alone, as `# genoa`, can't be told from a comment. The lines beneath
+it then join the entry above, with no warning if they fit there, so comment them out too.
+
+Each other line is one of these, and can be of any length:
 
 | Line | What it is |
 |-|-|

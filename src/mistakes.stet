@@ -16,6 +16,7 @@ pub type Mistake =
   | misplaced_label
   | missing_colon
   | no_headword_yet
+  | bare_hash
   | not_a_sense
   | unindented_sense
   | sense_outside_form
@@ -47,6 +48,7 @@ pub fn Mistake.message(self) -> Text {
     :misplaced_label => "a label goes right after its headword or sense number"
     :missing_colon => "expected a colon between the headword's labels and its definition"
     :no_headword_yet => "this line is indented, but there's no headword above it"
+    :bare_hash => `write "# " to begin a comment, or \# to begin a headword`
     :not_a_sense => "an indented line begins with a sense number, such as 2 or 2.1, or with +"
     :unindented_sense => `indent a sense or a derived form (or begin with \ if it's a headword)`
     :sense_outside_form =>

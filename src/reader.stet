@@ -78,7 +78,14 @@ fn encoding_problems(input: [u8]) -> List<Problem> {
 
 fn is_blank_or_comment(line: Str) -> Bool {
   content = unicode.trim(line)
-  content == "" or content.starts_with("#")
+  content == "" or (content.starts_with("#") and not has_bare_hash(line))
+}
+
+// A line such as `#1 genoa` could be meant as a headword or as a comment. It's read as a faulty
+// headword, so that the lines beneath it can't join the entry above.
+fn has_bare_hash(line: Str) -> Bool {
+  rest = line.strip_prefix("#") else return false
+  rest.chars.first() is some(char) and (unicode.is_letter(char) or unicode.is_digit(char))
 }
 
 // Even a comment can't have a control character. An editor may show a lone CR as the end of the
@@ -277,6 +284,7 @@ fn read_main(line: Line, above: read Line?) -> Draft {
   claim if succeeds { inherits(result.entry, []) }
 
   if line.is_indented() { fail Mistake.no_headword_yet }
+  if has_bare_hash(line.text) { fail Mistake.bare_hash }
   if lacks_indent(line, above) { fail Mistake.unindented_sense }
 
   symbols = line.symbols(0)

@@ -44,6 +44,13 @@ test "a line or paragraph separator can't hide an entry or join two senses" {
   expect problems("aft\n  1 [old] back{separator}  2 rear") == [(2, :control_character)]
 }
 
+test "a bare # is a faulty headword, so the lines beneath it add no mistakes" {
+  expect problems("#1 genoa\n  2 ]\n  + ~\n    + ~\nbow: ]")
+    == [(1, :bare_hash), (5, :stray_mark(']'))]
+  expect problems("aft\n#note\n  1 back") == [(1, :undefined), (2, :bare_hash)]
+  expect problems("\u{feff}#\u{200b}note") == [(1, :bare_hash)]
+}
+
 test "a headword can begin with a number, unless it would be the next sense" {
   expect problems("aft\n  1 back\n12 metre: a yacht\n\\1 design: a class\n420: a dinghy") == []
   expect problems("aft\n  1 back\n2 rear: end") == [(3, :unindented_sense)]
