@@ -255,6 +255,38 @@ test "a headword that begins with # can't pass for a comment" {
     == [`2: write "# " to begin a comment, or \# to begin a headword`]
 }
 
+test "a derived form that ends in a tilde keeps its headword's bar, unless it has its own" {
+  glossary = """
+    navigat|e
+      + circum~: to ~ the globe; the first ~ion
+      + re~~^2
+        1 to ~ again, as a ~or who ~~s
+      + mis|~: a ~take
+      + ~or: two ~s
+    """
+  expect expand(glossary, only: :entries) == """
+    circumnavigate
+      to circumnavigate the globe; the first circumnavigation
+      Derived from: navigate
+
+    misnavigate
+      a mistake
+      Derived from: navigate
+
+    navigate
+      Derived forms: circumnavigate, renavigate², misnavigate, navigator
+
+    navigator
+      two navigators
+      Derived from: navigate
+
+    renavigate²
+      1 to renavigate again, as a renavigator who renavigates
+      Derived from: navigate
+
+    """
+}
+
 const example: [u8] = embed "../examples/boating.txt"
 
 table Damage      | byte: u8 {
