@@ -16,6 +16,21 @@ pub table Word | written: Str                  | whole: Str       | stem: Str {
   marks        | `\#c\:\[,\|\]|\~\^\{\}\<\>\\` | `#c:[,|]~^{}<>\` | `#c:[,|]`
 }
 
+// In a derived form's whole and stem, W is its headword and S is that headword's stem.
+pub table Form  | written: Str    | whole: Str  | stem: Str {
+  barred_suffix | "~in|g"         | "Sing"      | "Sin"
+  suffix        | "~ing"          | "Sing"      | "Sing"
+  alone         | "~"             | "W"         | "S"
+  prefix        | "re~"           | "reW"       | "reS"
+  spaced        | "re  ⁓~\u{a0} " | "re W"      | "re S"
+  twice         | "~-~"           | "W-W"       | "W-S"
+  barred_prefix | "re|~"          | "reW"       | "re"
+  escaped_marks | `a\|\^~`        | "a|^W"      | "a|^S"
+  escaped_tilde | `~\~`           | "W~"        | "W~"
+  compound      | "~-line"        | "W-line"    | "W-line"
+  spelled_out   | "remooring"     | "remooring" | "remooring"
+}
+
 // Each of these can be a label, a translation or plain words.
 pub type Phrase =
   | plain
@@ -60,7 +75,7 @@ fn Phrase.written(self) -> Text {
 }
 
 // A sense climbs some levels from the place beneath the latest one.
-pub type Step = headword(Word) | derived_form | sense(climb: Climb) | subsense
+pub type Step = headword(Word) | derived_form(Form) | sense(climb: Climb) | subsense
 pub type Climb = Int where 1 <= it <= 3
 
 // There's a row for each line of the glossary.
@@ -91,16 +106,15 @@ fn rows_of(steps: [(Step, Content)]) -> List<Row> {
         stem: word.stem,
         content,
       })
-    } else if at > 0 and step is :derived_form {
-      stem = rows[main].stem + "in"
+    } else if at > 0 and step is :derived_form(form) {
       rows.push(Row {
         entry: at,
         above: main,
         number: [],
         indent: "  ",
-        written: "+ ~in|g",
-        whole: stem + "g",
-        stem,
+        written: "+ {form.written}",
+        whole: rows[main].fill(form.whole),
+        stem: rows[main].fill(form.stem),
         content,
       })
     } else if at > 0 {
@@ -120,6 +134,8 @@ fn rows_of(steps: [(Step, Content)]) -> List<Row> {
 
   rows
 }
+
+fn Row.fill(self, pattern: Str) -> Text { pattern.replace("W", @whole).replace("S", @stem) }
 
 pub fn Row.dotted(self) -> Text { @number.map(part => "{part}").join(".") }
 
