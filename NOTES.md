@@ -10,8 +10,6 @@ SPEC.md gives no notation, so README.md defines one. These choices in it are wor
   is "celestial navigation". Some dictionaries keep the main headword all the way through.
 - **Does a derived form inherit labels?** Here, it takes those on its headword's line, since it
   stands beneath that line, and none from the headword's numbered senses.
-- **Should a derived form keep its headword's bar?** Here, it has only its own. Under `navigat|e`,
-  `+ circum~: ~ion` gives "circumnavigateion", unless it's written `+ circum~|e`.
 - **What begins an ending?** Here, an unescaped letter or accent. So `~\s` and `~(s)` have the whole
   headword. `~ʼs` has the stem, since that apostrophe, U+02BC, is a letter, unlike `'` and `’`.
 - **May two entries print alike?** Here, `m\²` and `m^2` are kept apart, but both print as m².

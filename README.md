@@ -65,6 +65,7 @@ tab reaches the next multiple of eight columns, and any other space is one colum
 | Mark | What it means |
 |-|-|
 | `navigat\|e` | The stem of this headword is "navigat". With no bar, it's the whole word. |
+| `+ circum~` | A derived form that ends in `~` or `~~`, and has no bar of its own, keeps its headword's, as if it were `circumnavigat\|e`. A homograph number makes no difference. |
 | `~` or `⁓` | The headword, as in `to ~`, `~'s` and `~-line`. After a derived form has been spelled, it means that form, until the next form or entry. |
 | `~ion` | The stem, since a letter follows. |
 | `~~s` | The whole headword, though a letter follows. Under `moor\|ing`, `~s` is "moors" and `~~s` is "moorings". |

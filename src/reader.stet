@@ -306,11 +306,16 @@ fn Draft.read_derived_form(edit self, line: Line) -> Draft {
 
   symbols = line.symbols("+".size)
   (written, rest) = split_before(symbols, ['[', ':'])
-  (name, headword) = read_name(@headword.expand(written))
+  (name, headword) = read_form_name(@headword, written)
   Draft {
     entry: @entry.derive(name, read_head(line.number, name, headword.expand(rest))),
     headword,
   }
+}
+
+fn read_form_name(main: Headword, written: [Symbol]) -> (Name, Headword) {
+  (word, homograph) = split_before(written, ['^'])
+  read_name(main.expand_form(trim(word)) + main.expand(homograph))
 }
 
 fn read_name(written: [Symbol]) -> (Name, Headword) {

@@ -63,7 +63,7 @@ spec fn main_word(line: Line) -> (Name, Headword) fails Mistake {
 }
 
 spec fn form_word(main: Headword, line: Line) -> (Name, Headword) fails Mistake {
-  read_name(main.expand(split_before(line.symbols(1), ['[', ':']).0))
+  read_form_name(main, split_before(line.symbols(1), ['[', ':']).0)
 }
 
 // In these two, the word gives each tilde its meaning, and is the owner of a reference like `<#2>`.

@@ -1,7 +1,7 @@
 // What a tilde stands for.
 import unicode
 import ./mistakes { Mistake }
-import ./symbols { Symbol, characters, spells }
+import ./symbols { Symbol, characters, past, spells, up_to }
 
 // The word that's in scope. Without a bar, all of it is the stem.
 pub data Headword { stem: List<Char>, ending: List<Char> }
@@ -47,6 +47,29 @@ pub fn Headword.expand(self, line: [Symbol]) -> List<Symbol> {
       :tilde | :double_tilde => expanded.append(literals(@stem) + literals(@ending))
       :typed(_) | :literal(_) => expanded.push(symbol)
     }
+  }
+
+  expanded
+}
+
+// Expands a derived form's spelling. Under `navigat|e`, `circum~` becomes `circumnavigat|e`.
+pub fn Headword.expand_form(self, word: [Symbol]) -> List<Symbol> {
+  // A form that ends in a tilde and has no bar gets one before the headword's ending, if there is
+  // one. Nothing else is added or lost.
+  claim if word.last() is some(:tilde | :double_tilde)
+      and not word.has(:typed('|'))
+      and not @ending.is_empty() {
+    past(result, '|') is some(ending)
+      and spells(ending, @ending)
+      and up_to(result, '|') + ending == @expand(word)
+  } else {
+    result == @expand(word)
+  }
+
+  var expanded = @expand(word)
+  keeps_bar = word.last() is some(:tilde | :double_tilde) and not word.has(:typed('|'))
+  if keeps_bar and not @ending.is_empty() {
+    expanded.insert(expanded.size - @ending.size, :typed('|'))
   }
 
   expanded
