@@ -287,6 +287,30 @@ test "a derived form that ends in a tilde keeps its headword's bar, unless it ha
     """
 }
 
+test "a colon at the start of a sense's definition is dropped, unless it's escaped" {
+  glossary = """
+    port
+      1 [dated]: a gate
+      2 : a harbor: \{port}
+      3 [nautical]:
+        3.1 \\: the left side
+    """
+  expect expand(glossary) == """
+    port
+      1 [dated] a gate
+      2 a harbor: port
+      3 [nautical]
+        3.1 [nautical] : the left side
+
+    Reverse word list
+    -----------------
+    port → port (sense 2)
+
+    """
+  expect problems("port\n  1 a harbor\n  2 [dated]:")
+    == ["3: there's no definition here, and no sense beneath it"]
+}
+
 const example: [u8] = embed "../examples/boating.txt"
 
 table Damage      | byte: u8 {
