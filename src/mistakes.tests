@@ -121,7 +121,8 @@ test "a lost indent, a wrong number or a lost definition is reported on its line
   expect problems[0].starts_with("{number}: sense {skipping} is out of order")
 
   if not model.rows.any(other => other.above == at) {
-    expect reported(page.text(replaced(lines, at, "{row.indent}{row.dotted()} [a]")))
+    rest = each("[a]", "[a]:", ": ")
+    expect reported(page.text(replaced(lines, at, "{row.indent}{row.dotted()} {rest}")))
       == ["{number}: there's no definition here, and no sense beneath it"]
   }
 }

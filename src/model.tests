@@ -44,7 +44,17 @@ pub type Phrase =
 
 pub type Piece = words(Phrase) | translation(Phrase) | reference(u8, Style)
 pub type Style = shortest | spelled_out | decomposed | spaced | with_tilde
-pub data Content { labels: [Phrase?; 2], pieces: [Piece?; 2], shares_brackets: Bool }
+
+// What comes before a definition's first word. A headword's line has had its own colon by then.
+pub table Lead  | written: Str       | in_sense: Str | in_head: Str {
+  space         | " "                | ""            | ""
+  colon         | ":"                | ""            | ":"
+  spaced_colon  | "\u{a0}: \t\u{a0}" | ""            | ": \u{a0}"
+  two_colons    | ": : "             | ": "          | ": : "
+  escaped_colon | `\: `              | ": "          | ": "
+}
+
+pub data Content { labels: [Phrase?; 2], lead: Lead, pieces: [Piece?; 2], shares_brackets: Bool }
 
 const all_marks = `p,]}>[{<:#^|~\`
 const odd_spaces = "\u{202f} \u{a0}\u{2009}\u{3000}"
@@ -210,11 +220,12 @@ pub fn Model.line(self, row: Row) -> Text {
   list = row.own_labels().map(label => label.written()).join(separator)
   labels = if list == "" { "" } else { " [{list}]" }
   var text = if row.number.is_empty() {
-    "{row.indent}{row.written}{@caret(row)}{labels}: x"
+    "{row.indent}{row.written}{@caret(row)}{labels}:"
   } else {
-    "{row.indent}{row.dotted()}{labels} x"
+    "{row.indent}{row.dotted()} {labels}"
   }
 
+  text += "{row.content.lead.written}x"
   for piece in row.pieces() {
     text += match piece {
       :words(phrase) => " {phrase.written()}"
@@ -249,7 +260,8 @@ fn Model.labels(self, row: Row) -> Text {
 }
 
 fn Model.definition(self, row: Row) -> Text {
-  "x"
+  lead = if row.number.is_empty() { row.content.lead.in_head } else { row.content.lead.in_sense }
+  "{lead}x"
     + row.pieces()
       .map(piece => match piece {
         :words(phrase) => " {row.says(phrase)}"
