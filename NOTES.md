@@ -14,8 +14,6 @@ SPEC.md gives no notation, so README.md defines one. These choices in it are wor
   headword. `~ʼs` has the stem, since that apostrophe, U+02BC, is a letter, unlike `'` and `’`.
 - **May two entries print alike?** Here, `m\²` and `m^2` are kept apart, but both print as m².
   Such a pair could be refused.
-- **May a colon follow a sense's labels, as it does a headword's?** Here, it's part of the
-  definition, so `1 [old]: x` prints as "1 [old] : x". It could be dropped or refused.
 - **Will there be Arabic or Hebrew text?** Marks of direction are dropped even in a definition,
   which can move its punctuation on the page. They could be kept there.
 

@@ -54,7 +54,7 @@ Each other line is one of these, and can be of any length:
 | Line | What it is |
 |-|-|
 | `headword [labels]: definition` | An entry. It isn't indented. The labels are optional, and so is the definition if anything is beneath it. |
-| `2.1 [labels] definition` | A sense, which is indented. Its number says where it belongs, at any indent: 2.1 is beneath 2. Numbers start at 1 and have no gaps. |
+| `2.1 [labels] definition` | A sense, which is indented. Its number says where it belongs, at any indent: 2.1 is beneath 2. Numbers start at 1 and have no gaps. One colon at the start of the definition is dropped, as in `1 [dated]: a gate` or `2 : a harbor`, and `\:` is kept. |
 | `+ ~ion [labels]: definition` | A derived form, also indented. It becomes an entry of its own, and needs no definition. The senses that follow it are its own, and start again at 1. |
 
 A sense that follows a derived form has to be indented more than that form's `+`, so a headword's

@@ -344,7 +344,7 @@ fn read_head(line: Int, name: Name, symbols: [Symbol]) -> Sense {
   Sense { line, labels, parts: read_definition(definition, name) }
 }
 
-// Reads `2.1 [labels] definition`.
+// Reads `2.1 [labels] definition`. The definition may follow a colon, as a headword's does.
 fn Draft.add_sense(edit self, line: Line) {
   claim if succeeds {
     read_number(line.first_word()) is some(number)
@@ -356,7 +356,8 @@ fn Draft.add_sense(edit self, line: Line) {
   written = line.first_word()
   number = read_number(written) else fail Mistake.not_a_sense
   expanded = @headword.expand(line.symbols(written.size))
-  (labels, definition) = read_labels(expanded)
+  (labels, rest) = read_labels(expanded)
+  definition = rest.strip_prefix([Symbol.typed(':')]) else rest
   parts = read_definition(definition, @entry.name)
   @entry.outline.add(number, Sense { line: line.number, labels, parts })
 }

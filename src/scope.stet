@@ -72,7 +72,8 @@ spec fn head_sense(line: Line, skipped: Int, word: (Name, Headword)) -> Sense fa
 }
 
 spec fn numbered_sense(line: Line, word: (Name, Headword)) -> Sense fails Mistake {
-  (labels, definition) = read_labels(word.1.expand(line.symbols(line.first_word().size)))
+  (labels, rest) = read_labels(word.1.expand(line.symbols(line.first_word().size)))
+  definition = if rest.first() is some(:typed(':')) { rest[1..] } else { rest }
   Sense { line: line.number, labels, parts: read_definition(definition, word.0) }
 }
 
