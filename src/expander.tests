@@ -311,6 +311,52 @@ test "a colon at the start of a sense's definition is dropped, unless it's escap
     == ["3: there's no definition here, and no sense beneath it"]
 }
 
+test "ragged indents and other comments are fine, so long as they don't mislead" {
+  glossary = """
+    #
+    #----
+    # Sails
+    \\#1 genoa
+      1 the largest jib: \{génois}
+    sail
+        1 a sheet of cloth: \{voile}
+     1.1 [dated] a ship
+      #2 old sense
+          2 a trip under ~
+        + ~or [person]
+    \t1 one of a crew: \{marin}
+         2 a good ~
+      + ~ing
+       1 the sport of ~: \{voile}
+    """
+  expect expand(glossary) == """
+    #1 genoa
+      1 the largest jib: génois
+
+    sail
+      1 a sheet of cloth: voile
+        1.1 [dated] a ship
+      2 a trip under sail
+      Derived forms: sailor, sailing
+
+    sailing
+      1 the sport of sailing: voile
+      Derived from: sail
+
+    sailor [person]
+      1 [person] one of a crew: marin
+      2 [person] a good sailor
+      Derived from: sail
+
+    Reverse word list
+    -----------------
+    génois → #1 genoa (sense 1)
+    marin → sailor (sense 1) [person]
+    voile → sail (sense 1); sailing (sense 1)
+
+    """
+}
+
 const example: [u8] = embed "../examples/boating.txt"
 
 table Damage      | byte: u8 {

@@ -44,6 +44,24 @@ test "a line or paragraph separator can't hide an entry or join two senses" {
   expect problems("aft\n  1 [old] back{separator}  2 rear") == [(2, :control_character)]
 }
 
+test "a tab reaches the next multiple of eight columns, and any other space is one" {
+  (indent, columns) = each(("\t", 8), ("       \t", 8), ("\t \t", 16), ("\t\u{3000}\u{a0}", 10))
+  spaces = " ".repeat(columns)
+  expect problems("sail\n{indent}+ ~or\n{spaces} 1 a hand\n{spaces}+ ~ing") == []
+  expect problems("sail\n{indent}+ ~or\n{spaces}1 a hand") == [(3, :sense_outside_form)]
+  expect problems("sail\n{indent}+ ~or\n{spaces} + ~ing") == [(3, :nested_form)]
+}
+
+test "only its own headword's sense 1 and earlier forms limit a derived form's indent" {
+  expect problems("sail\n    1 a\n  2 b\n    + ~or\nrow\n      + ~er") == []
+  expect problems("sail\n  1 a\n    2 b\n    + ~or") == [(4, :nested_form)]
+  expect problems("sail\n    1 a\n    + ~or\n  + ~er\n    + ~ing") == [(5, :nested_form)]
+}
+
+test "a space has to part a sense's number from a colon, as from a label" {
+  expect problems("port\n  1{each(":", "[old]")} a gate") == [(2, :not_a_sense)]
+}
+
 test "a bare # is a faulty headword, so the lines beneath it add no mistakes" {
   expect problems("#1 genoa\n  2 ]\n  + ~\n    + ~\nbow: ]")
     == [(1, :bare_hash), (5, :stray_mark(']'))]
