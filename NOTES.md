@@ -1,21 +1,8 @@
 # Notes
 
 ## Open questions
-SPEC.md gives no notation, so README.md defines one. These choices in it are worth the owner's look.
-
-- **When is a tilde the stem?** Here, only when an ending is joined to it: under `navigat|e`, `~` is
-  "navigate" and `~ion` is "navigation". Some dictionaries always mean the stem, and write `~e`,
-  which works here too.
-- **What is in scope inside a derived form?** Here, the derived form: under `+ ~ion`, `celestial ~`
-  is "celestial navigation". Some dictionaries keep the main headword all the way through.
-- **Does a derived form inherit labels?** Here, it takes those on its headword's line, since it
-  stands beneath that line, and none from the headword's numbered senses.
-- **What begins an ending?** Here, an unescaped letter or accent. So `~\s` and `~(s)` have the whole
-  headword. `~ʼs` has the stem, since that apostrophe, U+02BC, is a letter, unlike `'` and `’`.
-- **May two entries print alike?** Here, `m\²` and `m^2` are kept apart, but both print as m².
-  Such a pair could be refused.
-- **Will there be Arabic or Hebrew text?** Marks of direction are dropped even in a definition,
-  which can move its punctuation on the page. They could be kept there.
+- **May a colon touch a sense's number?** Here, a space has to follow the number. So `2 : a harbor`
+  loses its colon, but `2: a harbor` is refused as having no sense number. It could be accepted.
 
 ## Rules that must always hold
 1. A label applies to its own sense and those beneath it, and never to a neighbor.
@@ -32,17 +19,22 @@ SPEC.md gives no notation, so README.md defines one. These choices in it are wor
   order of their numbers.
 - Case and accents count in a spelling, so `<Bow>` doesn't find "bow". An accent typed as one
   character or as two is the same.
-- An escaped character never begins an ending, so `~\s` is the whole headword and an s.
+- A tilde is the stem only before an ending, which begins with an unescaped letter or accent, or
+  with a derived form's bar. So `~\s` and `~(s)` have the whole headword. `~ʼs` has the stem, since
+  that apostrophe, U+02BC, is a letter, unlike `'` and `’`.
+- Inside a derived form, a tilde means that form. The form takes the labels of its headword's line,
+  and none from the headword's numbered senses.
+- A derived form that has no bar, and doesn't end in a tilde, is all stem.
 - In a headword, a label, a translation or a reference, any run of spaces of any kind is one plain
   space. A definition's other words keep their no-break spaces.
 - An escaped space is kept as it is. It counts in a spelling.
 - Byte order marks, soft hyphens, zero-width spaces, word joiners and marks of direction are dropped
-  wherever they are. Other invisible characters are kept and count in a spelling, since some shape
-  letters, as the zero-width joiner and non-joiner do. Those two may stand between a tilde and its
-  ending.
+  wherever they are, even in a definition. Other invisible characters are kept and count in a
+  spelling, since some shape letters, as the zero-width joiner and non-joiner do. Those two may
+  stand between a tilde and its ending.
 - Homograph numbers may have gaps, and a word may have one though no other shares its spelling.
 - A headword that ends in a superscript digit is refused, since it would look like a homograph.
-  `m\²` is allowed.
+  `m\²` is allowed, and is kept apart from `m^2`, though they print alike.
 - A tilde in a reference is only a spelling, so in a homograph, write `<#2>` or `<~^1 #2>`.
 - Labels are shown outermost first, and once each. A tilde in a label is expanded where it's written.
 - A label in the middle of a definition is refused, since it's not clear what it would cover.
@@ -60,3 +52,4 @@ SPEC.md gives no notation, so README.md defines one. These choices in it are wor
 - Only the first mistake of notation under each headword is reported, and only the first line that
   isn't UTF-8. A missing definition is reported once its headword has no other such mistake.
   References are checked once there's no other mistake.
+- Thousands of homographs of one word needn't be fast.

@@ -46,6 +46,10 @@ test "no superscript digit can end a headword or a reference, unless it's escape
     == "m{digit} → m{digit} (sense 1)\n"
 }
 
+test "an escaped superscript and a homograph number may print alike" {
+  expect expand("m\\²: an area\nm^2: a letter") == "m²\n  a letter\n\nm²\n  an area\n"
+}
+
 test "a derived form is a full entry, with its own scope and its headword's labels" {
   glossary = """
     navigat|e [nautical]

@@ -51,6 +51,10 @@ test "joiners don't change what a tilde stands for" (generated: Char, joins: Lis
   }
 }
 
+test "only the apostrophe that's a letter begins an ending" {
+  expect expanded("moor|ing", "~ʼs ~'s ~’s ~(s)") == "moorʼs mooring's mooring’s mooring(s)"
+}
+
 test "an escaped letter or bar doesn't begin an ending" {
   expect expanded("moor|ing", `~\s ~\|`) == "moorings mooring|"
 }
