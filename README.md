@@ -83,9 +83,14 @@ running out of memory.
   expanded with that word, and a derived form is spelled from the main headword. No entry has any
   other sense. src/scope.stet states this. Telling whether a line is a comment, is indented or
   begins with `+`, and reading its number and its headword's spelling, are only tested.
+- **Indents.** Unless a mistake is reported, a sense goes to a derived form only if it's indented
+  more than that form. No form is indented more than the first line beneath its headword, or than
+  any of that headword's earlier forms. Counting an indent's columns is only tested.
 - **Tildes.** The stem is exactly what's before the bar. Each tilde becomes exactly the stem or the
-  whole of the word in scope, and the rest of the line is left alone. Which characters are tildes,
-  and which begin an ending, are only tested.
+  whole of the word in scope, and the rest of the line is left alone. A derived form's spelling that
+  ends in a tilde and has no bar gets one just before its headword's ending, and no other does.
+  Which characters are tildes, which begin an ending, and where a form's spelling ends, are only
+  tested.
 - **Senses.** A sense number is accepted exactly when it goes on from the one before. Adding a sense
   never replaces or changes another, and every sense has all those above it.
 - **Labels.** A sense has its own labels, those of the senses above it and those that its entry
@@ -118,7 +123,8 @@ The proofs take spellings as given, and leave out how the page is laid out. So t
 
 The tests compare the whole output with a separate model's on generated glossaries, which have
 escapes, accents, Cyrillic, odd spaces, invisible characters, and tildes in labels, translations and
-references. They put mistakes in those glossaries and expect each on its own line, and they try
+references. They vary the indents, the comments, the shapes of derived forms and the colons before
+definitions. They put mistakes in those glossaries and expect each on its own line, and they try
 damaged input. Scripts run the built program on 100,000 entries, and on 50,000 mistakes.
 
 One rule is also checked at run time: printing a reference that doesn't resolve would panic.

@@ -52,7 +52,7 @@ fn read_lines(lines: [Line]) -> Reading {
   // No entry has a sense that wasn't written under it.
   claim every entry in result.entries { has_only_its_lines(entry, lines) }
 
-  // Unless a mistake is reported, no line's indent puts it under another word than its own.
+  // Unless a mistake is reported, a form's senses are indented beneath it, and forms are lined up.
   claim if result.problems.is_empty() {
     every at in 0..lines.size { is_beneath_its_form(lines, at) and is_lined_up(lines, at) }
   }
