@@ -1,17 +1,22 @@
 # Notes
 
 ## Open questions
-- **May a colon touch a sense's number?** Here, a space has to follow the number. So `2 : a harbor`
-  loses its colon, but `2: a harbor` is refused as having no sense number. It could be accepted.
+- **Which sense could come next outside a headword's phrase that follows a derived form?** Here it's
+  the form's next sense, as if the phrase weren't there, so that number is refused at the start of
+  an unindented line. No indent would make it a sense there, so it could be taken as a headword.
 
 ## Rules that must always hold
-1. A label applies to its own sense and those beneath it, and never to a neighbor.
+1. A label applies to its own sense and those beneath it, and never to a neighbor. Only a derived
+   form or a phrase can drop one.
 2. Every tilde expands to exactly the headword or stem in scope.
 3. Words that share a spelling keep separate entries.
 4. A reference leads to the very sense that it names. If it could mean two words, or none, I'm told.
 5. Every translation that I marked leads back to its own headword and sense, and to no other.
 6. If my glossary has a mistake, I'm told its line, and get no half-right dictionary.
 7. A sense goes to a derived form only if I indented it beneath that form.
+8. A phrase has exactly one owner, and each names the other. Its labels are its own and that
+   owner's, less those I dropped.
+9. Adding a phrase never changes the labels, sense number or tildes of a line outside it.
 
 ## Other rules
 - Entries and translations are sorted letter by letter, ignoring case, accents, spaces and
@@ -23,7 +28,7 @@
   with a derived form's bar. So `~\s` and `~(s)` have the whole headword. `~ʼs` has the stem, since
   that apostrophe, U+02BC, is a letter, unlike `'` and `’`.
 - Inside a derived form, a tilde means that form. The form takes the labels of its headword's line,
-  and none from the headword's numbered senses.
+  less those it drops, and none from the headword's numbered senses.
 - A derived form that has no bar, and doesn't end in a tilde, is all stem.
 - In a headword, a label, a translation or a reference, any run of spaces of any kind is one plain
   space. A definition's other words keep their no-break spaces.
@@ -35,12 +40,19 @@
 - Homograph numbers may have gaps, and a word may have one though no other shares its spelling.
 - A headword that ends in a superscript digit is refused, since it would look like a homograph.
   `m\²` is allowed, and is kept apart from `m^2`, though they print alike.
-- A tilde in a reference is only a spelling, so in a homograph, write `<#2>` or `<~^1 #2>`.
+- A tilde in a reference is only a spelling, so in a homograph, write `<#2>` or `<~^1 #2>`. In a
+  phrase's numbered senses, only the second will do.
 - Labels are shown outermost first, and once each. A tilde in a label is expanded where it's written.
+- What follows a label's `-` is read as any label is, so `- noun` drops "noun", `--ish` drops "-ish",
+  and `-` alone is an empty label. A label may be dropped twice on one line, and `[noun, -noun]` is
+  the same as `[-noun, noun]`. Other dashes are plain characters.
 - A label in the middle of a definition is refused, since it's not clear what it would cover.
-- A sense needs a definition or a sense beneath it. Its number may end with a period.
-- An unindented line that begins with `+`, or with a sense number that could follow the line above,
-  is refused as a slip. Other headwords may begin with a number.
+- A sense needs a definition, a sense beneath it or a phrase. Its number may end with a period. A
+  colon can't touch the number, so `2: a harbor` is refused.
+- An unindented line that begins with `+` or `*`, or with a sense number that could follow the line
+  above, is refused as a slip. After a phrase or its senses, so is a number that could follow the
+  last line outside any phrase. Other headwords may begin with a number.
+- No space is needed after a `+` or a `*`.
 - An unindented `#` before a letter or a decimal digit of any script is a faulty headword. It ends
   the entry above, and the indented lines beneath it add no mistakes. `#½` begins a comment.
 - Beneath a sense, each reference quotes its target's definition, if it has one. Quotes go one level
