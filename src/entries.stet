@@ -10,22 +10,29 @@ pub data Entry {
   derived: List<Name> = [],
 }
 
+// An entry's first line, and the labels that it says not to inherit.
+pub data Head { sense: Sense, dropped: List<Text> }
+
 pub fn Entry.new(take name: Name, take head: Sense) -> Entry {
   Entry { line: head.line, name, outline: Outline(Set(), head) }
 }
 
 // Makes the entry of a derived form. It stands beneath the headword's line and beside the numbered
 // senses, so only that line's labels cover it.
-pub fn Entry.derive(edit self, take name: Name, take head: Sense) -> Entry {
-  claim every label: Text {
-    result.outline.inherited.has(label)
-      == (@outline.inherited.has(label)
-        or (@outline.senses.get([]) is some(line) and line.labels.has(label)))
+pub fn Entry.derive(edit self, take name: Name, take head: Head) -> Entry {
+  claim if succeeds {
+    every label: Text {
+      result.outline.inherited.has(label)
+        == (not head.dropped.has(label)
+          and (@outline.inherited.has(label)
+            or (@outline.senses.get([]) is some(line) and line.labels.has(label))))
+    }
   }
 
-  // The form's own labels don't reach back to its headword.
+  // The form's own labels, and those that it drops, don't reach back to its headword.
   claim identical(@outline, old @outline)
 
+  inherited = @outline.passed_on([], head.dropped)
   @derived.push(name)
-  Entry { line: head.line, name, outline: Outline(@outline.labels([]), head), origin: @name }
+  Entry { line: head.sense.line, name, outline: Outline(inherited, head.sense), origin: @name }
 }

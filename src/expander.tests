@@ -97,6 +97,56 @@ test "a derived form is indented, and its senses start again from 1" {
     == ["4: sense 2 is out of order: expected 1"]
 }
 
+test "a derived form can drop a label, and it or a sense can bring that back as its own" {
+  glossary = """
+    moor [verb, nautical, old]
+      + ~ing [noun, -verb] [ - old, -verb]
+        1 [verb] a
+        2 b
+      + ~age [{each("verb, -verb", "-verb, verb")}]
+      + ~er
+    """
+  expect expand(glossary) == """
+    moor [verb, nautical, old]
+      Derived forms: mooring, moorage, moorer
+
+    moorage [nautical, old, verb]
+      Derived from: moor
+
+    moorer [verb, nautical, old]
+      Derived from: moor
+
+    mooring [nautical, noun]
+      1 [nautical, noun, verb] a
+      2 [nautical, noun] b
+      Derived from: moor
+
+    """
+}
+
+test "only a label that would be inherited can be dropped" {
+  expect problems("moor [verb]\n  1 [old] a\n  + ~ing [{each("-old", "old, -old")}]")
+    == [`3: "old" isn't inherited here, so it can't be dropped`]
+  expect problems("moor [verb]\n  + ~ing [- ]") == ["2: a label is empty"]
+}
+
+test "a headword or a sense can't drop a label" {
+  message = `only a + or * line can drop a label (write \- for a plain hyphen)`
+  expect problems("a [-x]: a\nb [x]\n  1 [y, -x] b\nc [x]\n  + ~s\n    1 [ -x] c")
+    == ["1: {message}", "3: {message}", "6: {message}"]
+}
+
+test "a hyphen that's escaped, comes from a tilde or is inside a label drops nothing" {
+  expect expand("-ward [\\-ish, ~, lee-side]\n  + ~s [{each(`-\-ish`, "--ish")}, \\-x]") == """
+    -ward [-ish, -ward, lee-side]
+      Derived forms: -wards
+
+    -wards [-ward, lee-side, -x]
+      Derived from: -ward
+
+    """
+}
+
 const bows = "bow^1 [nautical]\n  1 the front\n    1.1 [rowing] its rower\nbow^2\n  1 a knot\n"
 
 test "a reference is printed in full, and quotes its sense with that sense's own labels" {

@@ -14,6 +14,8 @@ pub type Mistake =
   | empty_label
   | empty_translation
   | misplaced_label
+  | misplaced_drop
+  | not_inherited(label: Text)
   | missing_colon
   | no_headword_yet
   | bare_hash
@@ -46,6 +48,8 @@ pub fn Mistake.message(self) -> Text {
     :empty_label => "a label is empty"
     :empty_translation => "a translation is empty"
     :misplaced_label => "a label goes right after its headword or sense number"
+    :misplaced_drop => `only a + or * line can drop a label (write \- for a plain hyphen)`
+    :not_inherited(label) => "\"{label}\" isn't inherited here, so it can't be dropped"
     :missing_colon => "expected a colon between the headword's labels and its definition"
     :no_headword_yet => "this line is indented, but there's no headword above it"
     :bare_hash => `write "# " to begin a comment, or \# to begin a headword`

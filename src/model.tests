@@ -54,7 +54,13 @@ pub table Lead  | written: Str       | in_sense: Str | in_head: Str {
   escaped_colon | `\: `              | ": "          | ": "
 }
 
-pub data Content { labels: [Phrase?; 2], lead: Lead, pieces: [Piece?; 2], shares_brackets: Bool }
+pub data Content {
+  labels: [Phrase?; 2],
+  drops: [u8?; 2],  // These pick among the labels that an entry would inherit.
+  lead: Lead,
+  pieces: [Piece?; 2],
+  shares_brackets: Bool,
+}
 
 const all_marks = `p,]}>[{<:#^|~\`
 const odd_spaces = "\u{202f} \u{a0}\u{2009}\u{3000}"
@@ -217,7 +223,8 @@ fn Model.reference(self, row: Row, target: Row, style: Style) -> Text {
 
 pub fn Model.line(self, row: Row) -> Text {
   separator = if row.content.shares_brackets { ", " } else { "] [" }
-  list = row.own_labels().map(label => label.written()).join(separator)
+  drops = row.dropped(@offered(row)).map(label => "-{escape(label)}")
+  list = (row.own_labels().map(label => label.written()) + drops).join(separator)
   labels = if list == "" { "" } else { " [{list}]" }
   var text = if row.number.is_empty() {
     "{row.indent}{row.written}{@caret(row)}{labels}:"
@@ -249,8 +256,18 @@ fn Model.place(self, row: Row) -> Text {
   @name(row) + if row.number.is_empty() { "" } else { " (sense {row.dotted()})" }
 }
 
+fn Model.offered(self, row: Row) -> List<Text> {
+  if row.above is some(above) { @covering(@rows[above]) } else { [] }
+}
+
+fn Row.dropped(self, offered: [Text]) -> List<Text> {
+  if offered.is_empty() or not @number.is_empty() { return [] }
+  @content.drops.filter_map(pick => pick).map(pick => offered[Int(pick) % offered.size])
+}
+
 fn Model.covering(self, row: Row) -> List<Text> {
-  var labels: List<Text> = if row.above is some(above) { @covering(@rows[above]) } else { [] }
+  offered = @offered(row)
+  var labels = offered.filter(label => not row.dropped(offered).has(label))
   for label in row.own_labels() { labels.push_unique(normalize(row.says(label))) }
   labels
 }

@@ -118,6 +118,28 @@ pub fn Outline.labels(self, number: [Int]) -> Set<Text> {
   labels
 }
 
+pub spec fn Outline.covers(self, number: [Int], label: Text) -> Bool {
+  @inherited.has(label)
+    or any above, sense in @senses { above.is_prefix_of(number) and sense.labels.has(label) }
+}
+
+// Returns the labels that another entry inherits from a sense, outermost first.
+pub fn Outline.passed_on(self, number: [Int], dropped: [Text]) -> Set<Text> {
+  claim succeeds == every label in dropped { @covers(number, label) }
+  claim if succeeds {
+    every label: Text {
+      result.has(label) == (@covers(number, label) and not dropped.has(label))
+    }
+  }
+
+  labels = @labels(number)
+  if dropped.first_where(label => not labels.has(label)) is some(missing) {
+    fail Mistake.not_inherited(missing)
+  }
+
+  labels.difference(Set.of(dropped))
+}
+
 // Reads a number such as `2.1`, which may end with a period.
 pub fn read_number(text: Str) -> SenseNumber? {
   var number = List<Int>()

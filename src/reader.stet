@@ -3,7 +3,7 @@ part scope
 
 import unicode
 import ./definitions { read_definition }
-import ./entries { Entry }
+import ./entries { Entry, Head }
 import ./mistakes { Mistake, Problem }
 import ./names { Name, split_homograph }
 import ./outlines { Outline, Sense, SenseNumber, is_next, read_number }
@@ -21,6 +21,9 @@ data Line { number: Int, text: Str }
 
 // An entry that's being read, and the word that its tildes stand for.
 type Draft { entry: Entry, headword: Headword }
+
+// In `[verb, -noun]`, "verb" is the line's own, and "noun" is dropped.
+data Labels { own: List<Text> = [], dropped: List<Text> = [] }
 
 // Reports only the first mistake in each entry, since those after it often follow from it.
 pub fn read(input: [u8]) -> Reading {
@@ -280,7 +283,7 @@ fn lacks_indent(line: Line, above: read Line?) -> Bool {
 // Reads `headword^2 [labels]: definition`, where only the headword is required.
 fn read_main(line: Line, above: read Line?) -> Draft {
   claim if succeeds { not line.is_indented() and result.word() == main_word(line) }
-  claim if succeeds { result.has_only(head_sense(line, 0, result.word())) }
+  claim if succeeds { result.has_only(head_of(line, 0, result.word()).sense) }
   claim if succeeds { inherits(result.entry, []) }
 
   if line.is_indented() { fail Mistake.no_headword_yet }
@@ -290,16 +293,21 @@ fn read_main(line: Line, above: read Line?) -> Draft {
   symbols = line.symbols(0)
   (written, rest) = split_before(symbols, ['[', ':'])
   (name, headword) = read_name(written)
-  Draft { entry: Entry(name, read_head(line.number, name, headword.expand(rest))), headword }
+  head = read_head(line.number, name, headword.expand(rest))
+  if not head.dropped.is_empty() { fail Mistake.misplaced_drop }
+  Draft { entry: Entry(name, head.sense), headword }
 }
 
 // Reads `+ ~ion [labels]: definition`. A tilde in the form itself stands for the main headword, and
 // from there on, the form is in scope.
 fn Draft.read_derived_form(edit self, line: Line) -> Draft {
   claim if succeeds { result.word() == form_word(@headword, line) }
-  claim if succeeds { result.has_only(head_sense(line, 1, result.word())) }
+  claim if succeeds { result.has_only(head_of(line, 1, result.word()).sense) }
   claim if succeeds and inherits(@entry, []) {
-    inherits(result.entry, @entry.outline.senses[[]].labels)
+    inherits(
+      result.entry,
+      without(@entry.outline.senses[[]].labels, head_of(line, 1, result.word()).dropped),
+    )
   }
 
   claim @word() == (old self).word() and identical(@entry.outline, old @entry.outline)
@@ -325,13 +333,14 @@ fn read_name(written: [Symbol]) -> (Name, Headword) {
 }
 
 // Reads the `[labels]: definition` that follows a headword.
-fn read_head(line: Int, name: Name, symbols: [Symbol]) -> Sense {
+fn read_head(line: Int, name: Name, symbols: [Symbol]) -> Head {
   // scope.stet relies on this: the labels are kept, and the definition is read in this entry.
   claim if succeeds {
     read_labels(symbols) returns (written, after)
-      and result.line == line
-      and result.labels == written
-      and result.parts == read_definition(past(after, ':') else after, name)
+      and result.sense.line == line
+      and result.sense.labels == written.own
+      and result.dropped == written.dropped
+      and result.sense.parts == read_definition(past(after, ':') else after, name)
   }
 
   (labels, rest) = read_labels(symbols)
@@ -341,7 +350,8 @@ fn read_head(line: Int, name: Name, symbols: [Symbol]) -> Sense {
     rest.strip_prefix([Symbol.typed(':')]) else fail Mistake.missing_colon
   }
 
-  Sense { line, labels, parts: read_definition(definition, name) }
+  sense = Sense { line, labels: labels.own, parts: read_definition(definition, name) }
+  Head { sense, dropped: labels.dropped }
 }
 
 // Reads `2.1 [labels] definition`. The definition may follow a colon, as a headword's does.
@@ -357,24 +367,33 @@ fn Draft.add_sense(edit self, line: Line) {
   number = read_number(written) else fail Mistake.not_a_sense
   expanded = @headword.expand(line.symbols(written.size))
   (labels, rest) = read_labels(expanded)
+  if not labels.dropped.is_empty() { fail Mistake.misplaced_drop }
   definition = rest.strip_prefix([Symbol.typed(':')]) else rest
   parts = read_definition(definition, @entry.name)
-  @entry.outline.add(number, Sense { line: line.number, labels, parts })
+  @entry.outline.add(number, Sense { line: line.number, labels: labels.own, parts })
 }
 
 // Reads any number of groups such as `[nautical, dated]`, and returns what follows them.
-fn read_labels(symbols: [Symbol]) -> (List<Text>, [Symbol]) {
-  var labels = List<Text>(), rest = trim(symbols)
+fn read_labels(symbols: [Symbol]) -> (Labels, [Symbol]) {
+  var labels = Labels {}, rest = trim(symbols)
   while enclosed(rest, '[', ']') is some((group, after)) {
     for label in group.split_where(symbol => symbol == :typed(',')) {
-      if trim(label).is_empty() { fail Mistake.empty_label }
-      labels.push(term(label))
+      if trim(label).strip_prefix([Symbol.typed('-')]) is some(dropped) {
+        labels.dropped.push(read_label(dropped))
+      } else {
+        labels.own.push(read_label(label))
+      }
     }
 
     rest = trim(after)
   }
 
   (labels, rest)
+}
+
+fn read_label(symbols: [Symbol]) -> Text {
+  if trim(symbols).is_empty() { fail Mistake.empty_label }
+  term(symbols)
 }
 
 // A sense may be only a heading for those beneath it, but one with nothing at all is a slip. A

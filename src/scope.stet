@@ -67,21 +67,29 @@ spec fn form_word(main: Headword, line: Line) -> (Name, Headword) fails Mistake 
 }
 
 // In these two, the word gives each tilde its meaning, and is the owner of a reference like `<#2>`.
-spec fn head_sense(line: Line, skipped: Int, word: (Name, Headword)) -> Sense fails Mistake {
+spec fn head_of(line: Line, skipped: Int, word: (Name, Headword)) -> Head fails Mistake {
   read_head(line.number, word.0, word.1.expand(split_before(line.symbols(skipped), ['[', ':']).1))
 }
 
 spec fn numbered_sense(line: Line, word: (Name, Headword)) -> Sense fails Mistake {
   (labels, rest) = read_labels(word.1.expand(line.symbols(line.first_word().size)))
   definition = if rest.first() is some(:typed(':')) { rest[1..] } else { rest }
-  Sense { line: line.number, labels, parts: read_definition(definition, word.0) }
+  Sense { line: line.number, labels: labels.own, parts: read_definition(definition, word.0) }
 }
 
-// A derived form inherits the labels on its main headword's line. Other entries inherit none.
+// A derived form inherits the labels on its main headword's line, less those that it drops. A
+// headword inherits none.
 spec fn inherited_labels(lines: [Line], at: Int) -> List<Text> fails Mistake {
   opaque
   main = main_line(lines, at)
-  if head_line(lines, at).is_indented() { head_sense(main, 0, main_word(main)).labels } else { [] }
+  head = head_line(lines, at)
+  if not head.is_indented() { return [] }
+  dropped = head_of(head, 1, form_word(main_word(main).1, head)).dropped
+  without(head_of(main, 0, main_word(main)).sense.labels, dropped)
+}
+
+spec fn without(labels: [Text], dropped: [Text]) -> List<Text> {
+  labels.filter(label => not dropped.has(label))
 }
 
 spec fn inherits(entry: Entry, labels: [Text]) -> Bool {
@@ -96,9 +104,9 @@ spec fn meaning(lines: [Line], at: Int) -> Meaning fails Mistake {
   word = word_in_scope(lines, at)
   line = lines[at]
   if not line.is_indented() {
-    Meaning { name: word.0, number: [], sense: head_sense(line, 0, word) }
+    Meaning { name: word.0, number: [], sense: head_of(line, 0, word).sense }
   } else if line.is_derived_form() {
-    Meaning { name: word.0, number: [], sense: head_sense(line, 1, word) }
+    Meaning { name: word.0, number: [], sense: head_of(line, 1, word).sense }
   } else {
     number = read_number(line.first_word()) else fail :not_a_sense
     Meaning { name: word.0, number, sense: numbered_sense(line, word) }
@@ -152,8 +160,8 @@ spec fn has_read(drafts: [Draft], lines: [Line], start: Int, end: Int) -> Bool {
     and main == drafts[0].word()
     and word_in_scope(lines, end - 1) returns current
     and current == drafts[drafts.size - 1].word()
-    and head_sense(lines[start], 0, main) returns head
-    and drafts[0].entry.outline.senses.get([]) == head
+    and head_of(lines[start], 0, main) returns head
+    and drafts[0].entry.outline.senses.get([]) == head.sense
     and inherits(drafts[0].entry, [])
     and inherited_labels(lines, end - 1) returns labels
     and inherits(drafts[drafts.size - 1].entry, labels)
