@@ -1,6 +1,7 @@
 // An entry as its compiler wrote it, with the tildes expanded.
+import ./definitions { Reference }
 import ./names { Name }
-import ./outlines { Outline, Sense }
+import ./outlines { Outline, Sense, SenseNumber }
 
 pub data Entry {
   line: Int,
@@ -8,6 +9,8 @@ pub data Entry {
   outline: Outline,
   origin: Name? = none,  // This is the headword of a derived form.
   derived: List<Name> = [],
+  owner: Reference? = none,                       // This is the line that a phrase belongs to.
+  phrases: Map<SenseNumber, List<Name>> = Map(),  // This has just the senses that own some.
 }
 
 // An entry's first line, and the labels that it says not to inherit.
@@ -35,4 +38,12 @@ pub fn Entry.derive(edit self, take name: Name, take head: Head) -> Entry {
   inherited = @outline.passed_on([], head.dropped)
   @derived.push(name)
   Entry { line: head.sense.line, name, outline: Outline(inherited, head.sense), origin: @name }
+}
+
+// Makes the entry of a phrase, which belongs to the sense with this number.
+pub fn Entry.add_phrase(edit self, number: [Int], take name: Name, take head: Head) -> Entry {
+  inherited = @outline.passed_on(number, head.dropped)
+  @phrases.get_or_insert(number, []).push(name)
+  owner = Reference { name: @name, number }
+  Entry { line: head.sense.line, name, outline: Outline(inherited, head.sense), owner }
 }

@@ -22,6 +22,14 @@ pub fn entry_text(glossary: Glossary, entry: Entry) -> Text {
     }
 
     for quote in quotes(glossary, sense) { text.add("{indent}  → {quote}\n") }
+    if not number.is_empty() and entry.phrases.get(number) is some(phrases) {
+      text.add("{indent}  {phrases_text(phrases)}\n")
+    }
+  }
+
+  if entry.phrases.get([]) is some(phrases) { text.add("  {phrases_text(phrases)}\n") }
+  if entry.owner is some(owner) {
+    text.add("  Phrase of: {place_text(owner.name, owner.number)}\n")
   }
 
   if entry.origin is some(origin) { text.add("  Derived from: {origin.printed()}\n") }
@@ -30,6 +38,10 @@ pub fn entry_text(glossary: Glossary, entry: Entry) -> Text {
   }
 
   text
+}
+
+fn phrases_text(phrases: [Name]) -> Text {
+  "Phrases: {phrases.map(name => name.printed()).join("; ")}"
 }
 
 // Each translation has a line, which lists its senses and the labels that cover them.

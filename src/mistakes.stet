@@ -23,6 +23,10 @@ pub type Mistake =
   | unindented_sense
   | sense_outside_form
   | nested_form
+  | form_beneath_phrase
+  | nested_phrase
+  | parted_phrase(owner_line: Int)
+  | bar_in_phrase
   | undefined
   | bad_homograph
   | typed_superscript
@@ -53,12 +57,18 @@ pub fn Mistake.message(self) -> Text {
     :missing_colon => "expected a colon between the headword's labels and its definition"
     :no_headword_yet => "this line is indented, but there's no headword above it"
     :bare_hash => `write "# " to begin a comment, or \# to begin a headword`
-    :not_a_sense => "an indented line begins with a sense number, such as 2 or 2.1, or with +"
+    :not_a_sense => "an indented line begins with a sense number, such as 2 or 2.1, or with + or *"
     :unindented_sense => `indent a sense or a derived form (or begin with \ if it's a headword)`
     :sense_outside_form =>
       "move this sense above the derived forms, or indent it more than its form's +"
     :nested_form =>
       "a derived form belongs to the headword, and should be lined up with its senses and forms"
+    :form_beneath_phrase =>
+      "a derived form belongs to the headword, so its + can't be indented more than an earlier *"
+    :nested_phrase => "a phrase can't be indented beneath another phrase, or beneath its senses"
+    :parted_phrase(line) => "this phrase is indented beneath the sense on line {line}, "
+      + "but another sense or a derived form comes between them"
+    :bar_in_phrase => `a phrase takes no bar (write \| for the plain character)`
     :undefined => "there's no definition here, and no sense beneath it"
     :bad_homograph => "expected a homograph number after ^, as in bow^2"
     :typed_superscript => `write a homograph number as in bow^2 (or \² if it's part of the word)`

@@ -73,7 +73,7 @@ table Slip     | is_whole_line: Bool | text: Str     | message: Str {
   no_label     | true                | "  + a [b,]"  | "a label is empty"
   no_form      | true                | "  + : a"     | "a headword is missing"
   no_ending    | true                | "  + ~|"      | "a headword takes one bar, right after its stem and before its ending"
-  no_number    | true                | "  a"         | "an indented line begins with a sense number, such as 2 or 2.1, or with +"
+  no_number    | true                | "  a"         | "an indented line begins with a sense number, such as 2 or 2.1, or with + or *"
 }
 
 test "the first slip under each headword is reported on its line" (

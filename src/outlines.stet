@@ -15,7 +15,7 @@ pub fn Sense.references(self) -> List<Reference> {
 
 pub type Outline {
   pub readonly senses: Map<SenseNumber, Sense>,  // These are in the order that they were written.
-  pub readonly inherited: Set<Text>,  // A derived form has these labels from its headword.
+  pub readonly inherited: Set<Text>,  // These are from a form's headword or a phrase's owner.
   latest: SenseNumber,
 }
   // Every sense has all the senses above it, up to the headword's line.

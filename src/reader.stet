@@ -1,5 +1,5 @@
 // Reads the lines of a glossary into entries.
-part scope
+part nesting, scope
 
 import unicode
 import ./definitions { read_definition }
@@ -13,14 +13,16 @@ import ./symbols {
 }
 import ./tildes { Headword, read_headword }
 
-const tab_width = 8
-
 pub data Reading { entries: List<Entry> = [], problems: List<Problem> = [] }
 
 data Line { number: Int, text: Str }
 
 // An entry that's being read, and the word that its tildes stand for.
 type Draft { entry: Entry, headword: Headword }
+
+// The entries under one headword, in the order that they begin. `word` is the position of the
+// headword's, which is first, or of its latest derived form's.
+type Block { drafts: List<Draft>, word: Int }
 
 // In `[verb, -noun]`, "verb" is the line's own, and "noun" is dropped.
 data Labels { own: List<Text> = [], dropped: List<Text> = [] }
@@ -132,17 +134,6 @@ fn Line.is_indented(self) -> Bool {
   not unicode.split_prefix_where(@text, c => c.is_space()).0.is_empty()
 }
 
-// The width of the indent, in columns.
-fn Line.indent(self) -> Int {
-  var columns = 0
-  for char in @text.chars {
-    if not char.is_space() { break }
-    columns += if char == '\t' { tab_width - columns % tab_width } else { 1 }
-  }
-
-  columns
-}
-
 fn Line.first_word(self) -> Str {
   unicode.split_prefix_where(unicode.trim(@text), c => not c.is_space()).0
 }
@@ -153,6 +144,13 @@ fn indented_count(lines: [Line]) -> Int {
 
 fn Line.is_derived_form(self) -> Bool { @first_word().starts_with("+") }
 
+fn Line.is_phrase(self) -> Bool { @first_word().starts_with("*") }
+
+// This is [] for any line but a sense's.
+fn Line.sense_number(self) -> SenseNumber {
+  if @is_indented() { read_number(@first_word()) else [] } else { [] }
+}
+
 // Returns what follows the indent and the first `skipped` bytes.
 fn Line.symbols(self, skipped: Int) -> List<Symbol> {
   (indent, content) = unicode.split_prefix_where(@text, c => c.is_space())
@@ -161,7 +159,7 @@ fn Line.symbols(self, skipped: Int) -> List<Symbol> {
 }
 
 // Reads a headword's line and the indented lines beneath it. Returns its entry, and then one for
-// each derived form.
+// each derived form and phrase.
 fn read_block(lines: [Line], start: Int, end: Int) -> List<Entry> {
   proved require 0 <= start < end <= lines.size
   proved require every at in start + 1..end { lines[at].is_indented() }
@@ -183,82 +181,39 @@ fn read_block(lines: [Line], start: Int, end: Int) -> List<Entry> {
     fail lines[start].problem(mistake)
   }
 
-  var drafts: List<Draft> = [main], form_indent: Int? = none
-  prove word_in_scope(lines, start) returns word and word == drafts[0].word()
-  prove inherited_labels(lines, start) returns labels and labels.is_empty()
-  prove has_line(drafts[0].entry, lines, start)
+  var block = Block { drafts: [main], word: 0 }, nesting = Nesting { word: start, latest: start }
   for at in start + 1..end {
-    invariant has_read(drafts, lines, start, at)
-    invariant is_form_indent(form_indent, lines, start, at - 1)
+    invariant has_read(block.drafts, lines, start, at)
     invariant every done in start..at {
       is_beneath_its_form(lines, done) and is_lined_up(lines, done)
     }
 
-    check_indent(edit form_indent, lines, start, at) catch mistake {
+    block.read_indented(lines, start, at, nesting.place(lines, at)) catch mistake {
       fail lines[at].problem(mistake)
     }
-
-    read_indented(edit drafts, lines, start, at) catch mistake { fail lines[at].problem(mistake) }
   }
 
-  spec all = drafts
-  var entries = List<Entry>()
-  for at, draft in take drafts {
-    invariant entries.size == at and every i, entry in entries { identical(entry, all[i].entry) }
-
-    entries.push(draft.finish())
-  }
-
-  entries
+  block.finish()
 }
 
-// Refuses a line whose indent would put it under one word, when it's read as another's.
-// `form_indent` is that of the headword's latest derived form, if it has had one.
-fn check_indent(edit form_indent: Int?, lines: [Line], start: Int, at: Int) {
-  proved require 0 <= start < at < lines.size and not lines[start].is_indented()
-  proved require every i in start + 1..at + 1 { lines[i].is_indented() }
-  proved require is_form_indent(form_indent, lines, start, at - 1)
-  claim if succeeds { is_form_indent(form_indent, lines, start, at) }
-  claim if succeeds { is_beneath_its_form(lines, at) and is_lined_up(lines, at) }
-
-  line = lines[at]
-  if line.is_derived_form() {
-    // No earlier form is further left than the latest, and nor is sense 1, which comes first.
-    limit = form_indent else lines[start + 1].indent()
-    if line.indent() > limit { fail Mistake.nested_form }
-    form_indent = line.indent()
-  } else if form_indent is some(form) and line.indent() <= form {
-    if read_number(line.first_word()) is none { fail Mistake.not_a_sense }
-    fail Mistake.sense_outside_form
-  }
-}
-
-// The first draft is the headword's, and the last is the one in scope.
-fn read_indented(edit drafts: List<Draft>, lines: [Line], start: Int, at: Int) {
+fn Block.read_indented(edit self, lines: [Line], start: Int, at: Int, role: Role) {
   proved require 0 <= start < at < lines.size
   proved require every i in start + 1..at + 1 { lines[i].is_indented() }
-  proved require has_read(drafts, lines, start, at)
-  claim if succeeds { has_read(drafts, lines, start, at + 1) }
+  proved require has_read(@drafts, lines, start, at)
+  claim if succeeds { has_read(@drafts, lines, start, at + 1) }
 
   line = lines[at]
-  spec before = drafts
-  if line.is_derived_form() {
-    form = drafts[0].read_derived_form(line)
-    prove word_in_scope(lines, at) returns word and word == form.word()
-    prove inherited_labels(lines, at) returns labels and inherits(form.entry, labels)
-    prove has_line(form.entry, lines, at)
-    prove has_only_its_lines(form.entry, lines)
-    drafts.push(form)
-  } else {
-    last = drafts.size - 1
-    drafts[last].add_sense(line)
-    proof sense_keeps_scope(lines, at)
-    proof gaining_keeps_lines(before[last].entry, drafts[last].entry, lines, at)
-  }
-
-  prove every i, draft in before {
-    every j in start..at {
-      if has_line(draft.entry, lines, j) { has_line(drafts[i].entry, lines, j) }
+  match role {
+    :form => {
+      form = @drafts[0].read_derived_form(line)
+      @word = @drafts.size
+      @drafts.push(form)
+    }
+    :sense => @drafts[@word].add_sense(line)
+    :phrase(owner) => {
+      word = if lines[owner].is_indented() { @word } else { 0 }
+      phrase = @drafts[word].read_phrase(line, lines[owner].sense_number())
+      @drafts.push(phrase)
     }
   }
 }
@@ -271,13 +226,7 @@ fn lacks_indent(line: Line, above: read Line?) -> Bool {
   if line.is_derived_form() { return true }
   number = read_number(line.first_word()) else return false
   previous = above else return false
-  latest: SenseNumber = if previous.is_indented() {
-    read_number(previous.first_word()) else []
-  } else {
-    []
-  }
-
-  is_next(number, latest)
+  is_next(number, previous.sense_number())
 }
 
 // Reads `headword^2 [labels]: definition`, where only the headword is required.
@@ -324,6 +273,17 @@ fn Draft.read_derived_form(edit self, line: Line) -> Draft {
 fn read_form_name(main: Headword, written: [Symbol]) -> (Name, Headword) {
   (word, homograph) = split_before(written, ['^'])
   read_name(main.expand_form(trim(word)) + main.expand(homograph))
+}
+
+// Reads `* ~ home [labels]: definition`, which the sense with this number owns. This draft's word
+// stays in scope, for tildes and for a reference such as `<#2>`.
+fn Draft.read_phrase(edit self, line: Line, number: [Int]) -> Draft {
+  symbols = line.symbols("*".size)
+  (written, rest) = split_before(symbols, ['[', ':'])
+  if written.has(:typed('|')) { fail Mistake.bar_in_phrase }
+  (name, _) = read_name(@headword.expand(written))
+  head = read_head(line.number, @entry.name, @headword.expand(rest))
+  Draft { entry: @entry.add_phrase(number, name, head), headword: @headword }
 }
 
 fn read_name(written: [Symbol]) -> (Name, Headword) {
@@ -396,18 +356,37 @@ fn read_label(symbols: [Symbol]) -> Text {
   term(symbols)
 }
 
-// A sense may be only a heading for those beneath it, but one with nothing at all is a slip. A
-// derived form needs no definition, and nor does a headword that only introduces derived forms.
-fn Draft.finish(take self) -> Entry {
-  claim if succeeds { identical(result, (old self).entry) }
+fn Block.finish(take self) -> List<Entry> {
+  spec all = (old self).drafts
+  claim if succeeds {
+    result.size == all.size and every at, entry in result { identical(entry, all[at].entry) }
+  }
 
-  has_relatives = @entry.origin is not none or not @entry.derived.is_empty()
-  for number, sense in @entry.outline.senses {
-    if number.is_empty() and has_relatives { continue }
-    if sense.parts.is_empty() and not @entry.outline.senses.has(number + [1]) {
-      fail Problem { line: sense.line, mistake: :undefined }
+  // A phrase can come between its word's senses, so the first slip may not be in the first draft.
+  if @drafts.filter_map(draft => first_undefined(draft.entry)).min() is some(line) {
+    fail Problem { line, mistake: :undefined }
+  }
+
+  var entries = List<Entry>()
+  for at, draft in take @drafts {
+    invariant entries.size == at and every i, entry in entries { identical(entry, all[i].entry) }
+
+    entries.push(draft.entry)
+  }
+
+  entries
+}
+
+// A sense may be only a heading for senses or phrases, but one with nothing at all is a slip. A
+// derived form needs no definition, and nor does a headword that only introduces derived forms.
+fn first_undefined(entry: Entry) -> Int? {
+  has_relatives = entry.origin is not none or not entry.derived.is_empty()
+  for number, sense in entry.outline.senses {
+    if not sense.parts.is_empty() or (number.is_empty() and has_relatives) { continue }
+    if not (entry.outline.senses.has(number + [1]) or entry.phrases.has(number)) {
+      return sense.line
     }
   }
 
-  @entry
+  none
 }

@@ -1,0 +1,80 @@
+// What the indents beneath a headword say about where each line belongs. Lines are named here by
+// their positions among all that aren't blank or comments.
+part of reader
+
+const tab_width = 8
+
+type Role = form | sense | phrase(owner: Int)
+
+// What's known from the lines so far.
+type Nesting {
+  word: Int,  // This is the headword, or its latest derived form.
+  latest: Int,  // This is the last line outside any phrase.
+  margin: Int? = none,  // This is the leftmost line that a derived form may not be indented past.
+  owners: Map<Int, Int> = Map(),  // Each line in a phrase has that phrase's owner.
+}
+
+// Refuses a line whose indent would put it under one word, when it's read as another's.
+fn Nesting.place(edit self, lines: [Line], at: Int) -> Role {
+  line = lines[at]
+  @margin = next_margin(lines, at, @margin)
+  if line.is_phrase() {
+    owner = @find_owner(lines, at)
+    @owners[at] = owner
+    return :phrase(owner)
+  }
+
+  @latest = at
+  if line.is_derived_form() {
+    @word = at
+    return :form
+  }
+
+  if lines[@word].is_indented() and line.indent() <= lines[@word].indent() {
+    if read_number(line.first_word()) is none { fail Mistake.not_a_sense }
+    fail Mistake.sense_outside_form
+  }
+
+  :sense
+}
+
+// Refuses a derived form that's past the margin, and returns the margin for the lines below.
+fn next_margin(lines: [Line], at: Int, margin: Int?) -> Int? {
+  line = lines[at]
+  if margin is some(left) and line.indent() > lines[left].indent() {
+    if not line.is_derived_form() { return margin }
+    fail if lines[left].is_phrase() { Mistake.form_beneath_phrase } else { Mistake.nested_form }
+  }
+
+  if line.is_derived_form() or line.is_phrase() or line.sense_number() == [1] { at } else { margin }
+}
+
+fn Nesting.find_owner(self, lines: [Line], at: Int) -> Int {
+  // No line between a phrase and its owner is indented less than that phrase. Skipping them keeps a
+  // long list of phrases from taking quadratic time.
+  indent = lines[at].indent()
+  var owner = at - 1
+  while lines[owner].is_indented() and lines[owner].indent() >= indent {
+    owner = if lines[owner].is_phrase() { @owners[owner] } else { owner - 1 }
+  }
+
+  if @owners.has(owner) { fail Mistake.nested_phrase }
+  is_still_open =
+    @word <= owner and lines[@latest].sense_number().starts_with(lines[owner].sense_number())
+  if lines[owner].is_indented() and not is_still_open {
+    fail Mistake.parted_phrase(lines[owner].number)
+  }
+
+  owner
+}
+
+// The width of the indent, in columns.
+fn Line.indent(self) -> Int {
+  var columns = 0
+  for char in @text.chars {
+    if not char.is_space() { break }
+    columns += if char == '\t' { tab_width - columns % tab_width } else { 1 }
+  }
+
+  columns
+}
