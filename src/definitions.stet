@@ -1,7 +1,7 @@
 // The text of a sense, and what's marked in it.
 import ./mistakes { Mistake }
 import ./names { Name, split_homograph }
-import ./outlines { SenseNumber, read_number }
+import ./outlines { SenseNumber, dotted, read_number }
 import ./symbols { Symbol, enclosed, past, plain_text, split_before, term, trim, up_to }
 
 pub type Part = words(Text) | translation(Text) | reference(Reference)
@@ -9,15 +9,15 @@ pub type Part = words(Text) | translation(Text) | reference(Reference)
 // This is what was written, so the name may lack its homograph number, or name nothing at all.
 pub data Reference { name: Name, number: SenseNumber }
 
-// `owner` is the entry that the definition is in.
-pub fn read_definition(symbols: [Symbol], owner: Name) -> List<Part> {
+// `implied` is the entry that a reference such as `<#2>` is about. If it's none, that's refused.
+pub fn read_definition(symbols: [Symbol], implied: Name?) -> List<Part> {
   spec text = trim(symbols)
 
   // Each typed { begins a translation, and each typed < a reference, which is read in this entry.
   claim if succeeds {
     every at, symbol in text {
       if opens(symbol) {
-        any part in result { is_marked(part, text[at..], owner) }
+        any part in result { is_marked(part, text[at..], implied) }
       }
     }
   }
@@ -25,7 +25,7 @@ pub fn read_definition(symbols: [Symbol], owner: Name) -> List<Part> {
   // There's no other translation or reference.
   claim if succeeds {
     every part in result {
-      part is :words(_) or any at in 0..text.size { is_marked(part, text[at..], owner) }
+      part is :words(_) or any at in 0..text.size { is_marked(part, text[at..], implied) }
     }
   }
 
@@ -38,11 +38,11 @@ pub fn read_definition(symbols: [Symbol], owner: Name) -> List<Part> {
     invariant 0 <= done and rest == text[done..]
     invariant every at in 0..done {
       if opens(text[at]) {
-        any part in parts { is_marked(part, text[at..], owner) }
+        any part in parts { is_marked(part, text[at..], implied) }
       }
     }
 
-    (part, after) = read_part(rest, owner)
+    (part, after) = read_part(rest, implied)
     parts.push(part)
     rest = after
   }
@@ -53,28 +53,28 @@ pub fn read_definition(symbols: [Symbol], owner: Name) -> List<Part> {
 spec fn opens(symbol: Symbol) -> Bool { symbol is :typed('{') | :typed('<') }
 
 // Whether the symbols begin with this translation or reference.
-spec fn is_marked(part: Part, symbols: [Symbol], owner: Name) -> Bool {
+spec fn is_marked(part: Part, symbols: [Symbol], implied: Name?) -> Bool {
   opaque
   match part {
     :translation(translation) => symbols.first() is some(:typed('{'))
       and term(up_to(symbols[1..], '}')) returns written
       and written == translation
     :reference(reference) => symbols.first() is some(:typed('<'))
-      and read_reference(up_to(symbols[1..], '>'), owner) returns written
+      and read_reference(up_to(symbols[1..], '>'), implied) returns written
       and written == reference
     :words(_) => false
   }
 }
 
 // Reads the first part, and returns what follows it.
-fn read_part(symbols: [Symbol], owner: Name) -> (Part, [Symbol]) {
+fn read_part(symbols: [Symbol], implied: Name?) -> (Part, [Symbol]) {
   proved require not symbols.is_empty()
   claim if succeeds {
     result.1.size < symbols.size and result.1 == symbols[symbols.size - result.1.size..]
   }
 
   claim if succeeds {
-    if opens(symbols[0]) { is_marked(result.0, symbols, owner) } else { result.0 is :words(_) }
+    if opens(symbols[0]) { is_marked(result.0, symbols, implied) } else { result.0 is :words(_) }
   }
 
   // It doesn't swallow the start of another.
@@ -83,7 +83,7 @@ fn read_part(symbols: [Symbol], owner: Name) -> (Part, [Symbol]) {
   }
 
   if enclosed(symbols, '<', '>') is some((inside, after)) {
-    (:reference(read_reference(inside, owner)), after)
+    (:reference(read_reference(inside, implied)), after)
   } else if enclosed(symbols, '{', '}') is some((inside, after)) {
     if trim(inside).is_empty() { fail Mistake.empty_translation }
     (:translation(term(inside)), after)
@@ -93,8 +93,8 @@ fn read_part(symbols: [Symbol], owner: Name) -> (Part, [Symbol]) {
   }
 }
 
-// Reads `bow^2 #1.1`. With no word it's about its own entry, and with no sense about a whole entry.
-fn read_reference(symbols: [Symbol], owner: Name) -> Reference {
+// Reads `bow^2 #1.1`. With no word it's about `implied`, and with no sense about a whole entry.
+fn read_reference(symbols: [Symbol], implied: Name?) -> Reference {
   claim if succeeds {
     every symbol in symbols { not opens(symbol) }
   }
@@ -102,17 +102,18 @@ fn read_reference(symbols: [Symbol], owner: Name) -> Reference {
   spec named = up_to(symbols, '#')
   spec has_name = any symbol in named { not symbol.is_space() }
 
-  // `<#2>` names the entry that it's written in, homograph number and all, and is never refused.
+  // `<#2>` names the implied entry, homograph number and all, and is refused only if there's none.
   claim if not has_name
+      and implied is some(name)
       and past(symbols, '#') is some(digits)
       and term(digits) returns text
       and read_number(text) is some(counts) {
-    succeeds and result.name == owner and result.number == counts
+    succeeds and result.name == name and result.number == counts
   }
 
-  claim if succeeds and not has_name { result.name == owner }
+  claim if succeeds and not has_name { implied == result.name }
 
-  // Any other has the spelling and the homograph number that were written, and never its owner's.
+  // Any other has the spelling and the homograph number that were written, whatever is implied.
   claim if succeeds and has_name {
     result.name
       == Name { spelling: term(split_homograph(named).0), homograph: split_homograph(named).1 }
@@ -141,5 +142,5 @@ fn read_reference(symbols: [Symbol], owner: Name) -> Reference {
   }
 
   if homograph is not none or number.is_empty() { fail Mistake.bad_reference }
-  Reference { name: owner, number }
+  Reference { name: implied else fail Mistake.unnamed_reference(dotted(number)), number }
 }

@@ -32,6 +32,7 @@ pub type Mistake =
   | typed_superscript
   | same_name(spelling: Text, other_line: Int)
   | bad_reference
+  | unnamed_reference(number: Text)
   | unknown_entry(name: Text)
   | ambiguous(choices: List<Text>)
   | unknown_sense(name: Text, number: Text)
@@ -75,6 +76,8 @@ pub fn Mistake.message(self) -> Text {
     :same_name(word, line) => "\"{word}\" is also on line {line}: give each its own number, "
       + "as in {typed_headword(word)}^1 and {typed_headword(word)}^2"
     :bad_reference => "expected a reference such as <stern>, <bow^1 #2.1> or <#2>"
+    :unnamed_reference(number) => "<#{number}> could be a sense of the phrase or of its word: "
+      + "name the word, as in <sheet #{number}> or <sheet home #{number}>"
     :unknown_entry(name) => "there's no entry \"{name}\""
     :ambiguous(choices) => "the reference could mean {choices.join(" or ")}"
     :unknown_sense(name, number) => "\"{name}\" has no sense {number}"

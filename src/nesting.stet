@@ -4,13 +4,14 @@ part of reader
 
 const tab_width = 8
 
-type Role = form | sense | phrase(owner: Int)
+type Role = form | sense | phrase(owner: Int) | phrase_sense
 
 // What's known from the lines so far.
 type Nesting {
   word: Int,  // This is the headword, or its latest derived form.
   latest: Int,  // This is the last line outside any phrase.
   margin: Int? = none,  // This is the leftmost line that a derived form may not be indented past.
+  phrase: Int? = none,  // This is the `*` line of the phrase that hasn't ended yet.
   owners: Map<Int, Int> = Map(),  // Each line in a phrase has that phrase's owner.
 }
 
@@ -18,10 +19,16 @@ type Nesting {
 fn Nesting.place(edit self, lines: [Line], at: Int) -> Role {
   line = lines[at]
   @margin = next_margin(lines, at, @margin)
+  @phrase = next_phrase(lines, at, @phrase)
   if line.is_phrase() {
     owner = @find_owner(lines, at)
     @owners[at] = owner
     return :phrase(owner)
+  }
+
+  if @phrase is some(star) {
+    @owners[at] = @owners[star]
+    return :phrase_sense
   }
 
   @latest = at
@@ -47,6 +54,15 @@ fn next_margin(lines: [Line], at: Int, margin: Int?) -> Int? {
   }
 
   if line.is_derived_form() or line.is_phrase() or line.sense_number() == [1] { at } else { margin }
+}
+
+// Returns the `*` line of the phrase that a line is in, given that of the line above.
+fn next_phrase(lines: [Line], at: Int, above: Int?) -> Int? {
+  line = lines[at]
+  if not line.is_indented() or line.is_derived_form() { return none }
+  if line.is_phrase() { return at }
+  star = try above
+  if line.indent() > lines[star].indent() { star } else { none }
 }
 
 fn Nesting.find_owner(self, lines: [Line], at: Int) -> Int {

@@ -235,3 +235,97 @@ test "sense 1 limits a derived form's indent, even if a phrase comes before it" 
     "4: a derived form belongs to the headword, and should be lined up with its senses and forms",
   ]
 }
+
+test "a phrase's sense can't own a phrase" {
+  glossary = """
+    sail
+      1 a sheet of cloth
+        * set ~
+          1 to leave port
+            * set ~ for: to head toward
+    """
+  expect problems(glossary) == ["5: {nested}"]
+}
+
+test "a phrase has senses of its own, and its word's go on after it" {
+  glossary = """
+    heav|e [verb]
+      1 [seamanship]
+        * ~ to
+          1 to stop by ~ing the bow into the wind: \{mettre en panne}
+          2 [storm] to ride out a gale, as in <~ to #1>: \{capeyer}
+        * hove to [-verb, adjective]: stopped; see <~ to #2>
+      2 to haul: \{haler}
+        2.1 [dated] to <#2> at the capstan
+          * ~ short: to take in the slack cable
+    """
+  expect expand(glossary) == """
+    heave [verb]
+      1 [verb, seamanship]
+        Phrases: heave to; hove to
+      2 [verb] to haul: haler
+        2.1 [verb, dated] to heave (sense 2) at the capstan
+          → heave (sense 2) [verb]: to haul: haler
+          Phrases: heave short
+
+    heave short [verb, dated]
+      to take in the slack cable
+      Phrase of: heave (sense 2.1)
+
+    heave to [verb, seamanship]
+      1 [verb, seamanship] to stop by heaving the bow into the wind: mettre en panne
+      2 [verb, seamanship, storm] to ride out a gale, as in heave to (sense 1): capeyer
+        → heave to (sense 1) [verb, seamanship]: to stop by heaving the bow into the wind: mettre en panne
+      Phrase of: heave (sense 1)
+
+    hove to [seamanship, adjective]
+      stopped; see heave to (sense 2)
+        → heave to (sense 2) [verb, seamanship, storm]: to ride out a gale, as in heave to (sense 1): capeyer
+      Phrase of: heave (sense 1)
+
+    Reverse word list
+    -----------------
+    capeyer → heave to (sense 2) [verb, seamanship, storm]
+    haler → heave (sense 2) [verb]
+    mettre en panne → heave to (sense 1) [verb, seamanship]
+
+    """
+}
+
+const unnamed = "<#1> could be a sense of the phrase or of its word: "
+  + "name the word, as in <sheet #1> or <sheet home #1>"
+
+test "a reference in a phrase's sense has to name its word" {
+  glossary = """
+    bear
+      1 to lie in a direction
+      * ~ away
+        1 to turn from the wind
+        2 to leave, as in <#1>
+    """
+  expect problems(glossary) == ["5: {unnamed}"]
+}
+
+test "a phrase's senses start at 1, and each needs a definition" {
+  expect problems("a\n  1 x\n  * b: x\n    1.1 x") == ["4: sense 1.1 is out of order: expected 1"]
+  expect problems("a\n  * b\n    1\n    2 x") == ["3: {undefined}"]
+}
+
+test "a phrase's sense can bring a dropped label back, but can't drop one" {
+  expect expand("a [n, o]\n  * b [-n]\n    1 [n] x\n    2 y")
+    .ends_with("b [o]\n  1 [o, n] x\n  2 [o] y\n  Phrase of: a\n")
+  expect problems("a [n]\n  * b\n    1 [-n] x")
+    == [`3: only a + or * line can drop a label (write \- for a plain hyphen)`]
+}
+
+test "once a sense has ended a phrase, no indent takes a later one back to it" {
+  expect expand("a\n  * b [old]\n    1 ~\n  1 x\n    2 ~")
+    == "a\n  1 x\n  2 a\n  Phrases: b\n\nb [old]\n  1 [old] a\n  Phrase of: a\n"
+}
+
+test "a headword's phrase can have senses after a derived form, but the headword can't" {
+  glossary = "a\n    1 x\n    + b\n  * c\n   1 ~"
+  expect expand(glossary).ends_with("c\n  1 a\n  Phrase of: a\n")
+  expect problems("{glossary}\n  {each(1, 2)} x")
+    == ["6: move this sense above the derived forms, or indent it more than its form's +"]
+}

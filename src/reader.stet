@@ -215,6 +215,7 @@ fn Block.read_indented(edit self, lines: [Line], start: Int, at: Int, role: Role
       phrase = @drafts[word].read_phrase(line, lines[owner].sense_number())
       @drafts.push(phrase)
     }
+    :phrase_sense => @drafts[@drafts.size - 1].add_sense(line)
   }
 }
 
@@ -329,7 +330,10 @@ fn Draft.add_sense(edit self, line: Line) {
   (labels, rest) = read_labels(expanded)
   if not labels.dropped.is_empty() { fail Mistake.misplaced_drop }
   definition = rest.strip_prefix([Symbol.typed(':')]) else rest
-  parts = read_definition(definition, @entry.name)
+
+  // In a phrase's sense, `<#2>` could be the phrase's or its word's.
+  implied: Name? = if @entry.owner is none { @entry.name } else { none }
+  parts = read_definition(definition, implied)
   @entry.outline.add(number, Sense { line: line.number, labels: labels.own, parts })
 }
 
