@@ -21,6 +21,7 @@ pub type Mistake =
   | bare_hash
   | not_a_sense
   | unindented_sense
+  | unindented_phrase
   | sense_outside_form
   | nested_form
   | form_beneath_phrase
@@ -60,6 +61,7 @@ pub fn Mistake.message(self) -> Text {
     :bare_hash => `write "# " to begin a comment, or \# to begin a headword`
     :not_a_sense => "an indented line begins with a sense number, such as 2 or 2.1, or with + or *"
     :unindented_sense => `indent a sense or a derived form (or begin with \ if it's a headword)`
+    :unindented_phrase => `indent a phrase (or begin with \* if it's a headword)`
     :sense_outside_form =>
       "move this sense above the derived forms, or indent it more than its form's +"
     :nested_form =>

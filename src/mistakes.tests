@@ -264,7 +264,7 @@ test "a name that's used twice is reported with both of its lines" (
   ]
 }
 
-const name_chars = "aя1.,+#:[]\{}<>|^~⁓\\² \u{a0}"
+const name_chars = "aя1.,+*#:[]\{}<>|^~⁓\\² \u{a0}"
 
 test "the names that messages suggest mend the mistakes" (first: u8, others: [u8?; 4]) {
   choices = name_chars.char_list()

@@ -47,12 +47,12 @@ pub fn Name.typed(self) -> Text {
   if @homograph is some(number) { "{word}^{number}" } else { word }
 }
 
-// Returns a spelling as it's typed at the start of a line, where it mustn't look like a sense or a
-// derived form.
+// Returns a spelling as it's typed at the start of a line, where it mustn't look like a sense, a
+// derived form or a phrase.
 pub fn typed_headword(spelling: Str) -> Text {
   word = escaped(spelling)
   has_number = word.cut(' ') is (first, some(_)) and read_number(first) is not none
-  if has_number or word.starts_with("+") { "\\{word}" } else { word }
+  if has_number or word.starts_with("+") or word.starts_with("*") { "\\{word}" } else { word }
 }
 
 // Puts a backslash before each character that wouldn't be read back as itself.

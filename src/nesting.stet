@@ -65,6 +65,18 @@ fn next_phrase(lines: [Line], at: Int, above: Int?) -> Int? {
   if line.indent() > lines[star].indent() { star } else { none }
 }
 
+// Returns the sense number of the last line that's in no phrase.
+fn latest_outside_phrases(lines: [Line]) -> SenseNumber {
+  start = lines.find_last_where(line => not line.is_indented()) else 0
+  var latest: SenseNumber = [], phrase: Int? = none
+  for at in start..lines.size {
+    phrase = next_phrase(lines, at, phrase)
+    if phrase is none { latest = lines[at].sense_number() }
+  }
+
+  latest
+}
+
 fn Nesting.find_owner(self, lines: [Line], at: Int) -> Int {
   // No line between a phrase and its owner is indented less than that phrase. Skipping them keeps a
   // long list of phrases from taking quadratic time.

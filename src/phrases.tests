@@ -329,3 +329,27 @@ test "a headword's phrase can have senses after a derived form, but the headword
   expect problems("{glossary}\n  {each(1, 2)} x")
     == ["6: move this sense above the derived forms, or indent it more than its form's +"]
 }
+
+test "an unindented * is a slip, unless it's escaped" {
+  message = `indent a phrase (or begin with \* if it's a headword)`
+  expect problems("*a: x\nsail: x\n* set sail\n  1 ]") == ["1: {message}", "3: {message}"]
+  expect expand(`\*a: ~, <*a>`).starts_with("*a\n  *a, *a\n")
+  expect problems("\\*a: x\n\\*a: y")[0].ends_with(`as in \*a^1 and \*a^2`)
+}
+
+const unindented = `indent a sense or a derived form (or begin with \ if it's a headword)`
+
+test "an unindented number is a slip if it could come next in a phrase, or outside it" {
+  glossary = "a\n  1 x\n  2 x\n  3 x\n    * b\n      1 x\n      2 x\n    * c: x"
+  for number in ["1", "1.1", "2", "2.1", "3", "3.1", "4", "5"] {
+    expect problems("{glossary}\n{number} y: x")
+      == if number is "1" | "3.1" | "4" { ["9: {unindented}"].list() } else { [] }
+    expect problems("{glossary}\n      1 x\n{number} y: x")
+      == if number is "1.1" | "2" | "3.1" | "4" { ["10: {unindented}"].list() } else { [] }
+  }
+}
+
+test "a phrase that has ended expects no sense, and one with a mistake still does" {
+  expect problems("a\n  * b\n    1 x\n    2 x\n  1 x\n3 y: x") == []
+  expect problems("a\n  1 x\n  * b: <\n2 y: x") == ["3: < is never closed", "4: {unindented}"]
+}

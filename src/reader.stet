@@ -177,7 +177,7 @@ fn read_block(lines: [Line], start: Int, end: Int) -> List<Entry> {
     every at in start..end { is_beneath_its_form(lines, at) and is_lined_up(lines, at) }
   }
 
-  main = read_main(lines[start], lines[..start].last()) catch mistake {
+  main = read_main(lines[start], lines[..start]) catch mistake {
     fail lines[start].problem(mistake)
   }
 
@@ -222,22 +222,23 @@ fn Block.read_indented(edit self, lines: [Line], start: Int, at: Int, role: Role
 fn Line.problem(self, take mistake: Mistake) -> Problem { Problem { line: @number, mistake } }
 
 // A headword may begin with a number, as "12 metre" does, but not with the next sense's. This goes
-// by the line above and not by its entry, which is missing if it has a mistake.
-fn lacks_indent(line: Line, above: read Line?) -> Bool {
+// by the lines above and not by their entries, which are missing if they have a mistake.
+fn lacks_indent(line: Line, above: [Line]) -> Bool {
   if line.is_derived_form() { return true }
   number = read_number(line.first_word()) else return false
-  previous = above else return false
-  is_next(number, previous.sense_number())
+  previous = above.last() else return false
+  is_next(number, previous.sense_number()) or is_next(number, latest_outside_phrases(above))
 }
 
 // Reads `headword^2 [labels]: definition`, where only the headword is required.
-fn read_main(line: Line, above: read Line?) -> Draft {
+fn read_main(line: Line, above: [Line]) -> Draft {
   claim if succeeds { not line.is_indented() and result.word() == main_word(line) }
   claim if succeeds { result.has_only(head_of(line, 0, result.word()).sense) }
   claim if succeeds { inherits(result.entry, []) }
 
   if line.is_indented() { fail Mistake.no_headword_yet }
   if has_bare_hash(line.text) { fail Mistake.bare_hash }
+  if line.is_phrase() { fail Mistake.unindented_phrase }
   if lacks_indent(line, above) { fail Mistake.unindented_sense }
 
   symbols = line.symbols(0)
