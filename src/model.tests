@@ -32,7 +32,7 @@ pub table Form  | written: Str    | whole: Str  | stem: Str {
 }
 
 // Each of these can be a label, a translation or plain words.
-pub type Phrase =
+pub type Wording =
   | plain
   | composed
   | decomposed
@@ -42,7 +42,7 @@ pub type Phrase =
   | with_ending
   | double_tilde
 
-pub type Piece = words(Phrase) | translation(Phrase) | reference(u8, Style)
+pub type Piece = words(Wording) | translation(Wording) | reference(u8, Style)
 pub type Style = shortest | spelled_out | decomposed | spaced | with_tilde
 
 // What comes before a definition's first word. A headword's line has had its own colon by then.
@@ -55,7 +55,7 @@ pub table Lead  | written: Str       | in_sense: Str | in_head: Str {
 }
 
 pub data Content {
-  labels: [Phrase?; 2],
+  labels: [Wording?; 2],
   drops: [u8?; 2],  // These pick among the labels that an entry would inherit.
   lead: Lead,
   pieces: [Piece?; 2],
@@ -77,7 +77,7 @@ fn order(text: Str) -> (Text, Text) {
   (Text.from_chars(chars.filter(c => c is 'a'..='z' | 'а'..='я')), text)
 }
 
-fn Phrase.written(self) -> Text {
+fn Wording.written(self) -> Text {
   match self {
     :plain => "Écoute"
     :composed => "nœud serré"
@@ -157,9 +157,9 @@ pub fn Row.dotted(self) -> Text { @number.map(part => "{part}").join(".") }
 
 pub fn Row.spelling(self) -> Text { normalize(@whole) }
 
-// What a phrase says when it's written in this row.
-fn Row.says(self, phrase: Phrase) -> Text {
-  match phrase {
+// What a wording says when it's written in this row.
+fn Row.says(self, wording: Wording) -> Text {
+  match wording {
     :plain => "Écoute"
     :composed => "nœud serré"
     :decomposed => "nœud serre\u{301}"
@@ -171,14 +171,14 @@ fn Row.says(self, phrase: Phrase) -> Text {
   }
 }
 
-fn Row.own_labels(self) -> List<Phrase> { @content.labels.filter_map(label => label) }
+fn Row.own_labels(self) -> List<Wording> { @content.labels.filter_map(label => label) }
 
 fn Row.pieces(self) -> List<Piece> { @content.pieces.filter_map(piece => piece) }
 
 fn Row.translations(self) -> List<Text> {
   @pieces().filter_map(piece => {
-    :translation(phrase) = piece else return none
-    normalize(@says(phrase))
+    :translation(wording) = piece else return none
+    normalize(@says(wording))
   })
 }
 
@@ -235,8 +235,8 @@ pub fn Model.line(self, row: Row) -> Text {
   text += "{row.content.lead.written}x"
   for piece in row.pieces() {
     text += match piece {
-      :words(phrase) => " {phrase.written()}"
-      :translation(phrase) => " \{{phrase.written()}}"
+      :words(wording) => " {wording.written()}"
+      :translation(wording) => " \{{wording.written()}}"
       :reference(pick, style) => " {@reference(row, @target(pick), style)}"
     }
   }
@@ -281,8 +281,8 @@ fn Model.definition(self, row: Row) -> Text {
   "{lead}x"
     + row.pieces()
       .map(piece => match piece {
-        :words(phrase) => " {row.says(phrase)}"
-        :translation(phrase) => " {normalize(row.says(phrase))}"
+        :words(wording) => " {row.says(wording)}"
+        :translation(wording) => " {normalize(row.says(wording))}"
         :reference(pick, _) => " {@place(@target(pick))}"
       })
       .join("")
