@@ -341,12 +341,11 @@ const unindented = `indent a sense or a derived form (or begin with \ if it's a 
 
 test "an unindented number is a slip if it could come next in a phrase, or outside it" {
   glossary = "a\n  1 x\n  2 x\n  3 x\n    * b\n      1 x\n      2 x\n    * c: x"
-  for number in ["1", "1.1", "2", "2.1", "3", "3.1", "4", "5"] {
-    expect problems("{glossary}\n{number} y: x")
-      == if number is "1" | "3.1" | "4" { ["9: {unindented}"].list() } else { [] }
-    expect problems("{glossary}\n      1 x\n{number} y: x")
-      == if number is "1.1" | "2" | "3.1" | "4" { ["10: {unindented}"].list() } else { [] }
-  }
+  number = each("1", "1.1", "2", "2.1", "3", "3.1", "4", "5")
+  expect problems("{glossary}\n{number} y: x")
+    == if number is "1" | "3.1" | "4" { ["9: {unindented}"].list() } else { [] }
+  expect problems("{glossary}\n      1 x\n{number} y: x")
+    == if number is "1.1" | "2" | "3.1" | "4" { ["10: {unindented}"].list() } else { [] }
 }
 
 test "a phrase that has ended expects no sense, and one with a mistake still does" {
