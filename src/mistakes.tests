@@ -108,8 +108,14 @@ test "a lost indent, a wrong number or a lost definition is reported on its line
   lines = lines_of(model)
   number = page.line_number(at)
   if row.above is not none {
+    message = if row.is_phrase() {
+      `indent a phrase (or begin with \* if it's a headword)`
+    } else {
+      `indent a sense or a derived form (or begin with \ if it's a headword)`
+    }
+
     expect reported(page.text(replaced(lines, at, lines[at].trim_start())))
-      == ["{number}: indent a sense or a derived form (or begin with \\ if it's a headword)"]
+      == ["{number}: {message}"]
   }
 
   if row.number.is_empty() { return }
@@ -172,7 +178,8 @@ test "an indent that misleads is reported, and no other changes the output" (
   page: Page,
   choices: [Indent; 11],
 ) {
-  model = plan.model()
+  // A phrase's indent chooses its owner, so indents.tests tries those.
+  model = Plan { ..plan, steps: plan.steps.filter(step => step.0 is not :phrase(_, _)) }.model()
   indents = List.filled_by(model.rows.size, at => choices[at % choices.size])
   var lines = lines_of(model), expected = List<Text>(), is_first = true
   for at, row in model.rows {
@@ -234,10 +241,12 @@ test "each broken reference is reported on its line" (
     for (pick, broken) in breaks {
       if Int(pick) % model.rows.size != at { continue }
 
-      (reference, message): (Str, Text) = match broken {
+      word = typed(model.rows[row.word].spelling()) + model.caret(model.rows[row.word])
+      named = if row.is_in_phrase() and not row.is_phrase() { word } else { "" }
+      (reference, message): (Text, Text) = match broken {
         :no_entry => ("<Twin^1>", `there's no entry "Twin^1"`)
         :no_homograph => ("<twin^3>", `there's no entry "twin^3"`)
-        :no_sense => ("<#999>", "\"{typed(row.spelling())}{model.caret(row)}\" has no sense 999")
+        :no_sense => ("<{named}#999>", "\"{word}\" has no sense 999")
         :ambiguous => ("<twin>", "the reference could mean twin^1 or twin^2")
       }
 
@@ -257,7 +266,7 @@ test "a name that's used twice is reported with both of its lines" (
   model = plan.model()
   row = model.rows[Int(pick) % model.rows.size]
   word = row.spelling()
-  lines = lines_of(model) + ["{escape(row.whole)}{model.caret(row)}: x"]
+  lines = lines_of(model) + ["{escape(row.title)}{model.caret(row)}: x"]
   expect reported(page.text(lines)) == [
     "{page.line_number(lines.size - 1)}: \"{word}\" is also on line {page.line_number(row.entry)}: "
       + "give each its own number, as in {typed(word)}^1 and {typed(word)}^2",

@@ -31,6 +31,15 @@ pub table Form  | written: Str    | whole: Str  | stem: Str {
   spelled_out   | "remooring"     | "remooring" | "remooring"
 }
 
+pub table Phrase | written: Str  | title: Str {
+  particle       | "~ \u{a0}up " | "W up"
+  suffix         | "~ing"        | "Sing"
+  alone          | "~"           | "W"
+  compound       | "re⁓"         | "reW"
+  plural         | `all ~~s\|\:` | "all Ws|:"
+  spelled_out    | "lee shore"   | "lee shore"
+}
+
 // Each of these can be a label, a translation or plain words.
 pub type Wording =
   | plain
@@ -90,17 +99,25 @@ fn Wording.written(self) -> Text {
   }
 }
 
-// A sense climbs some levels from the place beneath the latest one.
-pub type Step = headword(Word) | derived_form(Form) | sense(climb: Climb) | subsense
+// A sense or a phrase climbs some levels from the place beneath the latest line.
+pub type Step =
+  | headword(Word)
+  | derived_form(Form)
+  | sense(climb: Climb)
+  | subsense
+  | phrase(Phrase, climb: Climb?)
+
 pub type Climb = Int where 1 <= it <= 3
 
 // There's a row for each line of the glossary.
 pub data Row {
   entry: Int,   // This is the row that begins the entry.
+  word: Int,    // This is the row of the word in scope, which has this whole and stem.
   above: Int?,  // This is the row that it's directly beneath.
   number: List<Int>,
   indent: Text,
   written: Text,
+  title: Text,  // This is how the entry is spelled.
   whole: Text,
   stem: Text,
   content: Content,
@@ -108,54 +125,101 @@ pub data Row {
 
 fn rows_of(steps: [(Step, Content)]) -> List<Row> {
   var rows = List<Row>(), main = 0
-  for (step, content) in steps {
-    at = rows.size
-    if step is :headword(word) {
-      main = at
-      rows.push(Row {
-        entry: at,
-        above: none,
-        number: [],
-        indent: "",
-        written: word.written,
-        whole: word.whole,
-        stem: word.stem,
-        content,
-      })
-    } else if at > 0 and step is :derived_form(form) {
-      rows.push(Row {
-        entry: at,
-        above: main,
-        number: [],
-        indent: "  ",
-        written: "+ {form.written}",
-        whole: rows[main].fill(form.whole),
-        stem: rows[main].fill(form.stem),
-        content,
-      })
-    } else if at > 0 {
-      var above = at - 1
-      for _ in 0..(if step is :sense(climb) { climb } else { 0 }) {
-        if not rows[above].number.is_empty() {
-          above = rows[above].above else panic("it's a sense")
-        }
-      }
-
-      siblings = rows.count(row => row.above == above and not row.number.is_empty())
-      number = rows[above].number + [siblings + 1]
-      indent = rows[rows[above].entry].indent + "  "
-      rows.push(Row { ..rows[above], above, number, indent, content })
-    }
+  for at, (step, content) in steps {
+    if step is :headword(_) { main = at }
+    rows.push(match step {
+      :headword(word) => headword_row(at, word, content)
+      :derived_form(form) => form_row(rows, main, form, content)
+      :sense(climb) => sense_row(rows, climbed(rows, climb), content)
+      :subsense => sense_row(rows, at - 1, content)
+      :phrase(phrase, climb) => phrase_row(rows, owner_of(rows, climb else 0), phrase, content)
+    })
   }
 
   rows
+}
+
+// A sense can climb out of a phrase, but only into the latest headword or form.
+fn climbed(rows: [Row], climb: Int) -> Int {
+  word = rows.map(row => row.word).max()
+  var at = rows.size - 1
+  for _ in 0..climb {
+    above = rows[at].above else break
+    if rows[above].entry == rows[at].entry or rows[above].entry == word { at = above }
+  }
+
+  at
+}
+
+fn owner_of(rows: [Row], climb: Int) -> Int {
+  var at = rows.size - 1
+  while rows[at].is_in_phrase() { at = rows[at].above else panic("a phrase has an owner") }
+  for _ in 0..climb { at = rows[at].above else at }
+  at
+}
+
+pub fn headword_row(at: Int, word: Word, content: Content) -> Row {
+  Row {
+    entry: at,
+    word: at,
+    above: none,
+    number: [],
+    indent: "",
+    written: word.written,
+    title: word.whole,
+    whole: word.whole,
+    stem: word.stem,
+    content,
+  }
+}
+
+pub fn form_row(rows: [Row], main: Int, form: Form, content: Content) -> Row {
+  Row {
+    entry: rows.size,
+    word: rows.size,
+    above: main,
+    number: [],
+    indent: "  ",
+    written: "+ {form.written}",
+    title: rows[main].fill(form.whole),
+    whole: rows[main].fill(form.whole),
+    stem: rows[main].fill(form.stem),
+    content,
+  }
+}
+
+pub fn sense_row(rows: [Row], above: Int, content: Content) -> Row {
+  siblings = rows.count(row => row.above == above and not row.number.is_empty())
+  number = rows[above].number + [siblings + 1]
+  Row { ..rows[above], above, number, indent: rows[above].indent + "  ", content }
+}
+
+pub fn phrase_row(rows: [Row], owner: Int, phrase: Phrase, content: Content) -> Row {
+  Row {
+    ..rows[owner],
+    entry: rows.size,
+    above: owner,
+    number: [],
+    indent: rows[owner].indent + "  ",
+    written: "* {phrase.written}",
+    title: rows[owner].fill(phrase.title),
+    content,
+  }
+}
+
+pub fn Row.is_in_phrase(self) -> Bool { @entry != @word }
+
+pub fn Row.is_phrase(self) -> Bool { @number.is_empty() and @is_in_phrase() }
+
+pub fn Row.is_form(self) -> Bool {
+  @number.is_empty() and @above is not none and not @is_in_phrase()
 }
 
 fn Row.fill(self, pattern: Str) -> Text { pattern.replace("W", @whole).replace("S", @stem) }
 
 pub fn Row.dotted(self) -> Text { @number.map(part => "{part}").join(".") }
 
-pub fn Row.spelling(self) -> Text { normalize(@whole) }
+pub fn Row.spelling(self) -> Text { normalize(@title) }
 
 // What a wording says when it's written in this row.
 fn Row.says(self, wording: Wording) -> Text {
@@ -204,16 +268,17 @@ fn Model.target(self, pick: u8) -> Row { @rows[Int(pick) % @rows.size] }
 
 fn Model.reference(self, row: Row, target: Row, style: Style) -> Text {
   sense = if target.number.is_empty() { "" } else { " #{target.dotted()}" }
-  if style is :shortest and target.entry == row.entry and sense != "" { return "<{sense}>" }
+  is_implied = target.entry == row.word and (row.is_phrase() or not row.is_in_phrase())
+  if style is :shortest and is_implied and sense != "" { return "<{sense}>" }
 
-  word = if style is :with_tilde and target.spelling() == row.spelling() {
+  word = if style is :with_tilde and target.spelling() == normalize(row.whole) {
     "~"
-  } else if style is :with_tilde and target.whole == row.stem + "ing" {
+  } else if style is :with_tilde and target.title == row.stem + "ing" {
     "~ing"
   } else if style is :decomposed {
-    escape(target.whole).replace("é", "e\u{301}")
+    escape(target.title).replace("é", "e\u{301}")
   } else if style is :spaced {
-    escape(target.whole).replace(" ", odd_spaces)
+    escape(target.title).replace(" ", odd_spaces)
   } else {
     escape(target.spelling())
   }
@@ -288,7 +353,13 @@ fn Model.definition(self, row: Row) -> Text {
       .join("")
 }
 
-fn Model.sense(self, row: Row) -> Text {
+fn Model.phrases(self, owner: Int, indent: Str) -> Text {
+  names = @rows.filter(row => row.is_phrase() and row.above == owner).map(row => @name(row))
+  if names.is_empty() { "" } else { "{indent}Phrases: {names.join("; ")}\n" }
+}
+
+fn Model.sense(self, at: Int) -> Text {
+  row = @rows[at]
   indent = "  ".repeat(max(1, row.number.size))
   var lines = List<Text>()
   lines.push(
@@ -304,13 +375,21 @@ fn Model.sense(self, row: Row) -> Text {
     lines.push_unique("{indent}  → {@place(target)}{@labels(target)}: {@definition(target)}\n")
   }
 
-  lines.join("")
+  lines.join("") + if row.number.is_empty() { "" } else { @phrases(at, indent + "  ") }
 }
 
 fn Model.entry(self, head: Row) -> Text {
-  var text = @rows.filter(row => row.entry == head.entry).map(row => @sense(row)).join("")
-  if head.above is some(main) { text += "  Derived from: {@name(@rows[main])}\n" }
-  forms = @rows.filter(row => row.number.is_empty() and row.above == head.entry)
+  var text = ""
+  for at, row in @rows {
+    if row.entry == head.entry { text += @sense(at) }
+  }
+
+  text += @phrases(head.entry, "  ")
+  if head.above is some(above) {
+    text += "  {if head.is_phrase() { "Phrase of" } else { "Derived from" }}: {@place(@rows[above])}\n"
+  }
+
+  forms = @rows.filter(row => row.is_form() and row.above == head.entry)
   if not forms.is_empty() {
     text += "  Derived forms: {forms.map(row => @name(row)).join(", ")}\n"
   }
