@@ -309,7 +309,7 @@ pub fn Model.line(self, row: Row) -> Text {
   text
 }
 
-fn Model.input(self) -> Text { @rows.map(row => @line(row) + "\n").join("") }
+pub fn Model.input(self) -> Text { @rows.map(row => @line(row) + "\n").join("") }
 
 fn Model.name(self, row: Row) -> Text {
   var raised = @caret(row).replace("^", "")
