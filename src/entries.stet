@@ -9,8 +9,10 @@ pub data Entry {
   outline: Outline,
   origin: Name? = none,  // This is the headword of a derived form.
   derived: List<Name> = [],
-  owner: Reference? = none,                       // This is the line that a phrase belongs to.
-  phrases: Map<SenseNumber, List<Name>> = Map(),  // This has just the senses that own some.
+
+  // Most entries have neither of these, so they're boxed to keep entries small.
+  owner: Box<Reference>? = none,  // This is the line that a phrase belongs to.
+  phrases: Box<Map<SenseNumber, List<Name>>>? = none,
 }
 
 // An entry's first line, and the labels that it says not to inherit.
@@ -40,10 +42,17 @@ pub fn Entry.derive(edit self, take name: Name, take head: Head) -> Entry {
   Entry { line: head.sense.line, name, outline: Outline(inherited, head.sense), origin: @name }
 }
 
+// Returns the phrases that a sense owns, in the order that they were written.
+pub fn Entry.phrases_of(self, number: [Int]) -> [Name] {
+  if @phrases is some(phrases) and phrases.value.get(number) is some(names) { names } else { [] }
+}
+
 // Makes the entry of a phrase, which belongs to the sense with this number.
 pub fn Entry.add_phrase(edit self, number: [Int], take name: Name, take head: Head) -> Entry {
   inherited = @outline.passed_on(number, head.dropped)
-  @phrases.get_or_insert(number, []).push(name)
-  owner = Reference { name: @name, number }
+  var phrases = @phrases.take() else Box.of(Map<SenseNumber, List<Name>>())
+  phrases.value.get_or_insert(number, []).push(name)
+  @phrases = phrases
+  owner = Box.of(Reference { name: @name, number })
   Entry { line: head.sense.line, name, outline: Outline(inherited, head.sense), owner }
 }

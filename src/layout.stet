@@ -22,12 +22,10 @@ pub fn entry_text(glossary: Glossary, entry: Entry) -> Text {
     }
 
     for quote in quotes(glossary, sense) { text.add("{indent}  → {quote}\n") }
-    if not number.is_empty() and entry.phrases.get(number) is some(phrases) {
-      text.add("{indent}  {phrases_text(phrases)}\n")
-    }
+    if not number.is_empty() { add_phrases(edit text, entry, number) }
   }
 
-  if entry.phrases.get([]) is some(phrases) { text.add("  {phrases_text(phrases)}\n") }
+  add_phrases(edit text, entry, [])
   if entry.owner is some(owner) {
     text.add("  Phrase of: {place_text(owner.name, owner.number)}\n")
   }
@@ -40,8 +38,11 @@ pub fn entry_text(glossary: Glossary, entry: Entry) -> Text {
   text
 }
 
-fn phrases_text(phrases: [Name]) -> Text {
-  "Phrases: {phrases.map(name => name.printed()).join("; ")}"
+fn add_phrases(edit text: Text, entry: Entry, number: [Int]) {
+  names = entry.phrases_of(number).map(name => name.printed())
+  if not names.is_empty() {
+    text.add("{"  ".repeat(number.size + 1)}Phrases: {names.join("; ")}\n")
+  }
 }
 
 // Each translation has a line, which lists its senses and the labels that cover them.

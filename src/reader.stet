@@ -388,7 +388,7 @@ fn first_undefined(entry: Entry) -> Int? {
   has_relatives = entry.origin is not none or not entry.derived.is_empty()
   for number, sense in entry.outline.senses {
     if not sense.parts.is_empty() or (number.is_empty() and has_relatives) { continue }
-    if not (entry.outline.senses.has(number + [1]) or entry.phrases.has(number)) {
+    if not entry.outline.senses.has(number + [1]) and entry.phrases_of(number).is_empty() {
       return sense.line
     }
   }
