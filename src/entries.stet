@@ -47,8 +47,35 @@ pub fn Entry.phrases_of(self, number: [Int]) -> [Name] {
   if @phrases is some(phrases) and phrases.value.get(number) is some(names) { names } else { [] }
 }
 
+// The sense and the phrase name each other, and the phrase inherits the labels that it doesn't
+// drop.
+pub spec fn Entry.owns(self, number: [Int], phrase: Entry, dropped: [Text]) -> Bool {
+  phrase.owner is some(owner)
+    and owner.name == @name
+    and owner.number == number
+    and @phrases_of(number).has(phrase.name)
+    and every label: Text {
+      phrase.outline.inherited.has(label)
+        == (@outline.covers(number, label) and not dropped.has(label))
+    }
+}
+
 // Makes the entry of a phrase, which belongs to the sense with this number.
 pub fn Entry.add_phrase(edit self, number: [Int], take name: Name, take head: Head) -> Entry {
+  claim succeeds == every label in head.dropped { @outline.covers(number, label) }
+  claim if succeeds { @owns(number, result, head.dropped) }
+
+  // It's listed last under its owner and nowhere else, and nothing else here changes.
+  claim if succeeds {
+    @phrases_of(number) == (old self).phrases_of(number) + [name]
+  }
+
+  claim every other: SenseNumber {
+    other == number or @phrases_of(other) == (old self).phrases_of(other)
+  }
+
+  claim identical(self, Entry { ..old self, phrases: @phrases })
+
   inherited = @outline.passed_on(number, head.dropped)
   var phrases = @phrases.take() else Box.of(Map<SenseNumber, List<Name>>())
   phrases.value.get_or_insert(number, []).push(name)

@@ -8,6 +8,7 @@ type Role = form | sense | phrase(owner: Int) | phrase_sense
 
 // What's known from the lines so far.
 type Nesting {
+  start: Int,  // This is the headword.
   word: Int,  // This is the headword, or its latest derived form.
   latest: Int,  // This is the last line outside any phrase.
   margin: Int? = none,  // This is the leftmost line that a derived form may not be indented past.
@@ -17,6 +18,11 @@ type Nesting {
 
 // Refuses a line whose indent would put it under one word, when it's read as another's.
 fn Nesting.place(edit self, lines: [Line], at: Int) -> Role {
+  proved require is_block(lines, @start, at + 1) and @start < at
+  proved require is_nesting(self, lines, @start, at)
+  claim if succeeds { is_nesting(self, lines, @start, at + 1) }
+  claim if succeeds { has_role(lines, at, result) and is_well_placed(lines, at) }
+
   line = lines[at]
   @margin = next_margin(lines, at, @margin)
   @phrase = next_phrase(lines, at, @phrase)
@@ -47,6 +53,9 @@ fn Nesting.place(edit self, lines: [Line], at: Int) -> Role {
 
 // Refuses a derived form that's past the margin, and returns the margin for the lines below.
 fn next_margin(lines: [Line], at: Int, margin: Int?) -> Int? {
+  proved require 0 < at < lines.size and lines[at].is_indented() and is_margin(margin, lines, at)
+  claim if succeeds { is_margin(result, lines, at + 1) and is_lined_up(lines, at) }
+
   line = lines[at]
   if margin is some(left) and line.indent() > lines[left].indent() {
     if not line.is_derived_form() { return margin }
@@ -58,6 +67,8 @@ fn next_margin(lines: [Line], at: Int, margin: Int?) -> Int? {
 
 // Returns the `*` line of the phrase that a line is in, given that of the line above.
 fn next_phrase(lines: [Line], at: Int, above: Int?) -> Int? {
+  claim if above == phrase_at(lines, at - 1) { result == phrase_at(lines, at) }
+
   line = lines[at]
   if not line.is_indented() or line.is_derived_form() { return none }
   if line.is_phrase() { return at }
@@ -78,11 +89,18 @@ fn latest_outside_phrases(lines: [Line]) -> SenseNumber {
 }
 
 fn Nesting.find_owner(self, lines: [Line], at: Int) -> Int {
+  proved require is_block(lines, @start, at + 1) and is_word(@word, lines, @start, at)
+  proved require are_owners(@owners, lines, @start, at)
+  claim if succeeds { owner_at(lines, at) == result and can_own(lines, result, at) }
+
   // No line between a phrase and its owner is indented less than that phrase. Skipping them keeps a
   // long list of phrases from taking quadratic time.
   indent = lines[at].indent()
   var owner = at - 1
   while lines[owner].is_indented() and lines[owner].indent() >= indent {
+    invariant @start <= owner < at
+    invariant every i in owner + 1..at { lines[i].indent() >= indent }
+
     owner = if lines[owner].is_phrase() { @owners[owner] } else { owner - 1 }
   }
 

@@ -1,5 +1,5 @@
 // Reads the lines of a glossary into entries.
-part nesting, scope
+part nesting, scope, scope_proofs
 
 import unicode
 import ./definitions { read_definition }
@@ -54,12 +54,17 @@ fn read_lines(lines: [Line]) -> Reading {
     }
   }
 
-  // No entry has a sense that wasn't written under it.
+  // No entry has a sense or a phrase that wasn't written under it.
   claim every entry in result.entries { has_only_its_lines(entry, lines) }
 
-  // Unless a mistake is reported, a form's senses are indented beneath it, and forms are lined up.
+  // Unless a mistake is reported, each line keeps the rules for indents.
   claim if result.problems.is_empty() {
-    every at in 0..lines.size { is_beneath_its_form(lines, at) and is_lined_up(lines, at) }
+    every at in 0..lines.size { is_well_placed(lines, at) }
+  }
+
+  // Unless a mistake is reported, each phrase is linked with its owner, and inherits from it.
+  claim if result.problems.is_empty() {
+    every at in 0..lines.size { is_linked(result.entries, lines, at) }
   }
 
   var reading = Reading {}, start = 0
@@ -148,7 +153,8 @@ fn Line.is_phrase(self) -> Bool { @first_word().starts_with("*") }
 
 // This is [] for any line but a sense's.
 fn Line.sense_number(self) -> SenseNumber {
-  if @is_indented() { read_number(@first_word()) else [] } else { [] }
+  if not @is_indented() or @is_derived_form() { return [] }
+  read_number(@first_word()) else []
 }
 
 // Returns what follows the indent and the first `skipped` bytes.
@@ -174,33 +180,37 @@ fn read_block(lines: [Line], start: Int, end: Int) -> List<Entry> {
   }
 
   claim if succeeds {
-    every at in start..end { is_beneath_its_form(lines, at) and is_lined_up(lines, at) }
+    every at in start..end { is_well_placed(lines, at) and is_linked(result, lines, at) }
   }
 
   main = read_main(lines[start], lines[..start]) catch mistake {
     fail lines[start].problem(mistake)
   }
 
-  var block = Block { drafts: [main], word: 0 }, nesting = Nesting { word: start, latest: start }
+  var block = Block { drafts: [main], word: 0 }
+  var nesting = Nesting { start, word: start, latest: start }
+  proof headword_begins_block(block, nesting, lines, start)
   for at in start + 1..end {
-    invariant has_read(block.drafts, lines, start, at)
-    invariant every done in start..at {
-      is_beneath_its_form(lines, done) and is_lined_up(lines, done)
-    }
+    invariant has_read(block.drafts, lines, start, at) and is_in_scope(block, lines, start, at)
+    invariant is_nesting(nesting, lines, start, at)
+    invariant every done in start..at { is_well_placed(lines, done) }
 
     block.read_indented(lines, start, at, nesting.place(lines, at)) catch mistake {
       fail lines[at].problem(mistake)
     }
   }
 
-  block.finish()
+  spec drafts = block.drafts
+  entries = block.finish()
+  proof entries_keep_lines(drafts, entries, lines, start, end)
+  entries
 }
 
 fn Block.read_indented(edit self, lines: [Line], start: Int, at: Int, role: Role) {
-  proved require 0 <= start < at < lines.size
-  proved require every i in start + 1..at + 1 { lines[i].is_indented() }
-  proved require has_read(@drafts, lines, start, at)
-  claim if succeeds { has_read(@drafts, lines, start, at + 1) }
+  proved require is_next_line(self, lines, start, at) and has_role(lines, at, role)
+  claim if succeeds {
+    has_read(@drafts, lines, start, at + 1) and is_in_scope(self, lines, start, at + 1)
+  }
 
   line = lines[at]
   match role {
@@ -208,14 +218,24 @@ fn Block.read_indented(edit self, lines: [Line], start: Int, at: Int, role: Role
       form = @drafts[0].read_derived_form(line)
       @word = @drafts.size
       @drafts.push(form)
+      proof form_is_read(old self, self, lines, start, at)
     }
-    :sense => @drafts[@word].add_sense(line)
+    :sense => {
+      @drafts[@word].add_sense(line)
+      proof sense_is_read(old self, self, lines, start, at, @word)
+    }
     :phrase(owner) => {
       word = if lines[owner].is_indented() { @word } else { 0 }
-      phrase = @drafts[word].read_phrase(line, lines[owner].sense_number())
+      number = lines[owner].sense_number()
+      phrase = @drafts[word].read_phrase(line, number)
       @drafts.push(phrase)
+      proof phrase_is_read(old self, self, lines, start, at, owner, number, word)
     }
-    :phrase_sense => @drafts[@drafts.size - 1].add_sense(line)
+    :phrase_sense => {
+      last = @drafts.size - 1
+      @drafts[last].add_sense(line)
+      proof sense_is_read(old self, self, lines, start, at, last)
+    }
   }
 }
 
@@ -232,9 +252,7 @@ fn lacks_indent(line: Line, above: [Line]) -> Bool {
 
 // Reads `headword^2 [labels]: definition`, where only the headword is required.
 fn read_main(line: Line, above: [Line]) -> Draft {
-  claim if succeeds { not line.is_indented() and result.word() == main_word(line) }
-  claim if succeeds { result.has_only(head_of(line, 0, result.word()).sense) }
-  claim if succeeds { inherits(result.entry, []) }
+  claim if succeeds { begins_headword(result, line) }
 
   if line.is_indented() { fail Mistake.no_headword_yet }
   if has_bare_hash(line.text) { fail Mistake.bare_hash }
@@ -252,15 +270,7 @@ fn read_main(line: Line, above: [Line]) -> Draft {
 // Reads `+ ~ion [labels]: definition`. A tilde in the form itself stands for the main headword, and
 // from there on, the form is in scope.
 fn Draft.read_derived_form(edit self, line: Line) -> Draft {
-  claim if succeeds { result.word() == form_word(@headword, line) }
-  claim if succeeds { result.has_only(head_of(line, 1, result.word()).sense) }
-  claim if succeeds and inherits(@entry, []) {
-    inherits(
-      result.entry,
-      without(@entry.outline.senses[[]].labels, head_of(line, 1, result.word()).dropped),
-    )
-  }
-
+  claim if succeeds { begins_form(old self, self, result, line) }
   claim @word() == (old self).word() and identical(@entry.outline, old @entry.outline)
 
   symbols = line.symbols("+".size)
@@ -280,6 +290,8 @@ fn read_form_name(main: Headword, written: [Symbol]) -> (Name, Headword) {
 // Reads `* ~ home [labels]: definition`, which the sense with this number owns. This draft's word
 // stays in scope, for tildes and for a reference such as `<#2>`.
 fn Draft.read_phrase(edit self, line: Line, number: [Int]) -> Draft {
+  claim if succeeds { begins_phrase(old self, self, number, result, line) }
+
   symbols = line.symbols("*".size)
   (written, rest) = split_before(symbols, ['[', ':'])
   if written.has(:typed('|')) { fail Mistake.bar_in_phrase }
@@ -318,11 +330,7 @@ fn read_head(line: Int, name: Name, symbols: [Symbol]) -> Head {
 
 // Reads `2.1 [labels] definition`. The definition may follow a colon, as a headword's does.
 fn Draft.add_sense(edit self, line: Line) {
-  claim if succeeds {
-    read_number(line.first_word()) is some(number)
-      and gains((old self).entry, @entry, number, numbered_sense(line, @word()))
-  }
-
+  claim if succeeds { adds_sense(old self, self, line) }
   claim @word() == (old self).word()
 
   written = line.first_word()

@@ -15,6 +15,37 @@ spec fn head_line(lines: [Line], at: Int) -> Line fails Mistake {
     else fail :no_headword_yet
 }
 
+spec fn Line.is_sense(self) -> Bool {
+  @is_indented() and not @is_derived_form() and not @is_phrase()
+}
+
+// Where the phrase that this line is in begins. A phrase's senses are those right after it that are
+// indented more than its `*`.
+spec fn phrase_at(lines: [Line], at: Int) -> Int? {
+  opaque
+
+  claim if result is some(found) { 0 <= found <= at < lines.size }
+
+  if not 0 <= at < lines.size { return none }
+  star = try lines[..at + 1].find_last_where(line => not line.is_sense())
+  if not lines[star].is_indented() or lines[star].is_derived_form() { return none }
+  if every i in star + 1..at + 1 { lines[i].indent() > lines[star].indent() } { star } else { none }
+}
+
+// Where the nearest line above that's indented less is. A headword always counts.
+spec fn owner_at(lines: [Line], at: Int) -> Int? {
+  if not 0 <= at < lines.size { return none }
+  lines[..at].find_last_where(line => not line.is_indented() or line.indent() < lines[at].indent())
+}
+
+spec fn is_well_placed(lines: [Line], at: Int) -> Bool {
+  opaque
+  is_lined_up(lines, at) and match phrase_at(lines, at) {
+    none => is_beneath_its_form(lines, at)
+    some(star) => star != at or (owner_at(lines, at) is some(owner) and can_own(lines, owner, at))
+  }
+}
+
 // A sense goes to a derived form only if it's indented beneath that form.
 spec fn is_beneath_its_form(lines: [Line], at: Int) -> Bool {
   opaque
@@ -24,33 +55,37 @@ spec fn is_beneath_its_form(lines: [Line], at: Int) -> Bool {
     }
 }
 
-// A derived form isn't indented more than the first line beneath its headword, which is sense 1 if
-// the headword has senses, or more than any of that headword's earlier forms.
+// A derived form isn't indented more than any earlier form, phrase or sense 1 under its headword.
 spec fn is_lined_up(lines: [Line], at: Int) -> Bool {
   opaque
-  0 <= at < lines.size and every above in 1..at {
+  0 <= at < lines.size and every above in 0..at {
     if lines[at].is_derived_form()
-        and (lines[above].is_derived_form() or not lines[above - 1].is_indented())
+        and lines[above].limits_forms()
         and every between in above..at + 1 { lines[between].is_indented() } {
       lines[at].indent() <= lines[above].indent()
     }
   }
 }
 
-// Whether this is the indent of the derived form that's in scope, or none if a headword is. No form
-// since the headword at `start` is further left, and nor is the first line beneath it.
-spec fn is_form_indent(indent: Int?, lines: [Line], start: Int, at: Int) -> Bool {
-  opaque
-  0 <= start
-    and head_line(lines, at) returns head
-    and (if head.is_indented() { indent == head.indent() } else { indent is none })
-    and (if indent is some(latest) { start < at and latest <= lines[start + 1].indent() })
-    and every above in start + 1..at + 1 {
-      if lines[above].is_derived_form() { indent is some(form) and form <= lines[above].indent() }
-    }
+spec fn Line.limits_forms(self) -> Bool {
+  @is_derived_form()
+    or @is_phrase()
+    or (read_number(@first_word()) is some(number) and number == [1])
 }
 
-// A derived form is spelled from the main headword, and never from another form.
+// An owner isn't in a phrase, and only a headword can own a phrase that's past a later form.
+spec fn can_own(lines: [Line], owner: Int, at: Int) -> Bool {
+  0 <= owner < at <= lines.size
+    and phrase_at(lines, owner) is none
+    and (not lines[owner].is_indented() or has_no_form(lines, owner + 1, at))
+}
+
+spec fn has_no_form(lines: [Line], start: Int, end: Int) -> Bool {
+  0 <= start and end <= lines.size and every at in start..end { not lines[at].is_derived_form() }
+}
+
+// A derived form is spelled from the main headword, and never from another form. A phrase doesn't
+// change what's in scope, and its own lines take the word that's in scope on its owner's.
 spec fn word_in_scope(lines: [Line], at: Int) -> (Name, Headword) fails Mistake {
   opaque
   main = main_word(main_line(lines, at))
@@ -66,15 +101,23 @@ spec fn form_word(main: Headword, line: Line) -> (Name, Headword) fails Mistake 
   read_form_name(main, split_before(line.symbols(1), ['[', ':']).0)
 }
 
-// In these two, the word gives each tilde its meaning, and is the owner of a reference like `<#2>`.
+spec fn phrase_name(word: Headword, line: Line) -> Name fails Mistake {
+  read_name(word.expand(split_before(line.symbols(1), ['[', ':']).0)).0
+}
+
+spec fn owning_word(lines: [Line], star: Int) -> (Name, Headword) fails Mistake {
+  word_in_scope(lines, owner_at(lines, star) else fail :no_headword_yet)
+}
+
+// The word gives each tilde its meaning, and is implied in a reference like `<#2>`.
 spec fn head_of(line: Line, skipped: Int, word: (Name, Headword)) -> Head fails Mistake {
   read_head(line.number, word.0, word.1.expand(split_before(line.symbols(skipped), ['[', ':']).1))
 }
 
-spec fn numbered_sense(line: Line, word: (Name, Headword)) -> Sense fails Mistake {
-  (labels, rest) = read_labels(word.1.expand(line.symbols(line.first_word().size)))
+spec fn numbered_sense(line: Line, word: Headword, implied: Name?) -> Sense fails Mistake {
+  (labels, rest) = read_labels(word.expand(line.symbols(line.first_word().size)))
   definition = if rest.first() is some(:typed(':')) { rest[1..] } else { rest }
-  Sense { line: line.number, labels: labels.own, parts: read_definition(definition, word.0) }
+  Sense { line: line.number, labels: labels.own, parts: read_definition(definition, implied) }
 }
 
 // A derived form inherits the labels on its main headword's line, less those that it drops. A
@@ -101,6 +144,10 @@ data Meaning { name: Name, number: SenseNumber, sense: Sense }
 
 spec fn meaning(lines: [Line], at: Int) -> Meaning fails Mistake {
   opaque
+  if phrase_at(lines, at) is some(star) {
+    return phrase_meaning(lines[star], lines[at], star == at, owning_word(lines, star))
+  }
+
   word = word_in_scope(lines, at)
   line = lines[at]
   if not line.is_indented() {
@@ -109,22 +156,61 @@ spec fn meaning(lines: [Line], at: Int) -> Meaning fails Mistake {
     Meaning { name: word.0, number: [], sense: head_of(line, 1, word).sense }
   } else {
     number = read_number(line.first_word()) else fail :not_a_sense
-    Meaning { name: word.0, number, sense: numbered_sense(line, word) }
+    Meaning { name: word.0, number, sense: numbered_sense(line, word.1, word.0) }
   }
 }
 
+// A tilde means the owner's word throughout a phrase, but that word is implied only on its `*`
+// line.
+spec fn phrase_meaning(star: Line, line: Line, is_first: Bool, word: (Name, Headword)) -> Meaning
+    fails Mistake {
+  name = phrase_name(word.1, star)
+  if is_first {
+    return Meaning { name, number: [], sense: head_of(line, 1, word).sense }
+  }
+
+  number = read_number(line.first_word()) else fail :not_a_sense
+  Meaning { name, number, sense: numbered_sense(line, word.1, none) }
+}
+
 // The entry has the line's sense under the line's number, and inherits just what the line does.
+// What a phrase inherits is in `are_linked`.
 spec fn has_line(entry: Entry, lines: [Line], at: Int) -> Bool {
+  opaque
   meaning(lines, at) returns meant
     and entry.name == meant.name
     and entry.outline.senses.get(meant.number) == meant.sense
-    and inherited_labels(lines, at) returns labels
-    and inherits(entry, labels)
+    and if phrase_at(lines, at) is none {
+      entry.owner is none and inherited_labels(lines, at) returns labels and inherits(entry, labels)
+    }
+}
+
+// If the line begins a phrase, that phrase's entry and its owner's are here, and are linked.
+spec fn is_linked(entries: [Entry], lines: [Line], at: Int) -> Bool {
+  phrase_at(lines, at) != at or any owner in entries {
+    any phrase in entries { are_linked(owner, phrase, lines, at) }
+  }
+}
+
+spec fn are_linked(owner: Entry, phrase: Entry, lines: [Line], star: Int) -> Bool {
+  opaque
+  has_line(phrase, lines, star)
+    and owner_at(lines, star) is some(above)
+    and has_line(owner, lines, above)
+    and meaning(lines, above) returns meant
+    and word_in_scope(lines, above) returns word
+    and head_of(lines[star], 1, word) returns head
+    and owner.owns(meant.number, phrase, head.dropped)
 }
 
 spec fn has_only_its_lines(entry: Entry, lines: [Line]) -> Bool {
   opaque
-  every number, _ in entry.outline.senses { is_written(entry, number, lines) }
+  (every number, _ in entry.outline.senses { is_written(entry, number, lines) })
+    and every number: SenseNumber {
+      every phrase in entry.phrases_of(number) {
+        is_written_beneath(entry.name, number, phrase, lines)
+      }
+    }
 }
 
 spec fn is_written(entry: Entry, number: [Int], lines: [Line]) -> Bool {
@@ -133,77 +219,95 @@ spec fn is_written(entry: Entry, number: [Int], lines: [Line]) -> Bool {
   }
 }
 
+spec fn is_written_beneath(name: Name, number: [Int], phrase: Name, lines: [Line]) -> Bool {
+  opaque
+  any at in 0..lines.size {
+    phrase_at(lines, at) == at
+      and meaning(lines, at) returns meant
+      and meant.name == phrase
+      and owner_at(lines, at) is some(above)
+      and meaning(lines, above) returns owner
+      and owner.name == name
+      and owner.number == number
+  }
+}
+
+// The rest say what reading one line does to the drafts.
+
 spec fn Draft.word(self) -> (Name, Headword) { (@entry.name, @headword) }
 
 spec fn Draft.has_only(self, head: Sense) -> Bool {
   @entry.outline.senses.get([]) == head
+    and @entry.phrases is none
     and every number, _ in @entry.outline.senses { number.is_empty() }
+}
+
+spec fn begins_headword(draft: Draft, line: Line) -> Bool {
+  not line.is_indented()
+    and main_word(line) returns word
+    and word == draft.word()
+    and head_of(line, 0, word) returns head
+    and draft.has_only(head.sense)
+    and draft.entry.owner is none
+    and inherits(draft.entry, [])
+}
+
+spec fn begins_form(before: Draft, after: Draft, form: Draft, line: Line) -> Bool {
+  identical(after, Draft {
+    ..before,
+    entry: Entry { ..before.entry, derived: after.entry.derived },
+  })
+    and form_word(before.headword, line) returns word
+    and word == form.word()
+    and head_of(line, 1, word) returns head
+    and form.has_only(head.sense)
+    and form.entry.owner is none
+    and if inherits(before.entry, []) and before.entry.outline.senses.get([]) is some(main) {
+      inherits(form.entry, without(main.labels, head.dropped))
+    }
+}
+
+spec fn begins_phrase(
+  before: Draft,
+  after: Draft,
+  number: [Int],
+  phrase: Draft,
+  line: Line,
+) -> Bool {
+  identical(after, Draft {
+    ..before,
+    entry: Entry { ..before.entry, phrases: after.entry.phrases },
+  })
+    and phrase_name(before.headword, line) returns name
+    and phrase.word() == (name, before.headword)
+    and head_of(line, 1, before.word()) returns head
+    and phrase.has_only(head.sense)
+    and after.entry.owns(number, phrase.entry, head.dropped)
+    and after.entry.phrases_of(number) == before.entry.phrases_of(number) + [name]
+    and every other: SenseNumber {
+      other == number or after.entry.phrases_of(other) == before.entry.phrases_of(other)
+    }
+}
+
+spec fn Draft.sense_of(self, line: Line) -> Sense fails Mistake {
+  if @entry.owner is none { return numbered_sense(line, @headword, @entry.name) }
+  numbered_sense(line, @headword, none)
+}
+
+spec fn adds_sense(before: Draft, after: Draft, line: Line) -> Bool {
+  after.headword == before.headword
+    and read_number(line.first_word()) is some(number)
+    and before.sense_of(line) returns sense
+    and gains(before.entry, after.entry, number, sense)
 }
 
 // Whether `after` is `before` with one more sense.
 spec fn gains(before: Entry, after: Entry, number: SenseNumber, sense: Sense) -> Bool {
-  after.name == before.name
+  identical(after, Entry { ..before, outline: after.outline })
     and identical(after.outline.inherited, before.outline.inherited)
     and not before.outline.senses.has(number)
     and after.outline.senses.get(number) == sense
     and every other: SenseNumber {
       other == number or after.outline.senses.get(other) == before.outline.senses.get(other)
     }
-}
-
-// What's true of a block's drafts once its lines from `start` up to `end` have been read.
-spec fn has_read(drafts: [Draft], lines: [Line], start: Int, end: Int) -> Bool {
-  0 <= start < end <= lines.size
-    and drafts.size > 0
-    and not lines[start].is_indented()
-    and main_word(lines[start]) returns main
-    and main == drafts[0].word()
-    and word_in_scope(lines, end - 1) returns current
-    and current == drafts[drafts.size - 1].word()
-    and head_of(lines[start], 0, main) returns head
-    and drafts[0].entry.outline.senses.get([]) == head.sense
-    and inherits(drafts[0].entry, [])
-    and inherited_labels(lines, end - 1) returns labels
-    and inherits(drafts[drafts.size - 1].entry, labels)
-    and every at in start..end {
-      any draft in drafts { has_line(draft.entry, lines, at) }
-    }
-    and every draft in drafts { has_only_its_lines(draft.entry, lines) }
-}
-
-// Adding a line's sense to its entry loses no line that the entry had, and invents none.
-proof fn gaining_keeps_lines(before: Entry, after: Entry, lines: [Line], at: Int) {
-  require 0 <= at < lines.size
-  require meaning(lines, at) returns meant
-    and meant.name == after.name
-    and gains(before, after, meant.number, meant.sense)
-  require inherited_labels(lines, at) returns labels and inherits(before, labels)
-  require has_only_its_lines(before, lines)
-  claim has_line(after, lines, at)
-  claim every i in 0..lines.size {
-    if has_line(before, lines, i) { has_line(after, lines, i) }
-  }
-
-  claim has_only_its_lines(after, lines)
-}
-
-// A numbered sense leaves the scope as it was on the line above.
-proof fn sense_keeps_scope(lines: [Line], at: Int) {
-  require 0 < at < lines.size
-  require lines[at].is_indented() and not lines[at].is_derived_form()
-  claim if word_in_scope(lines, at - 1) returns above {
-    word_in_scope(lines, at) returns word and word == above
-  }
-
-  claim if inherited_labels(lines, at - 1) returns above {
-    inherited_labels(lines, at) returns labels and labels == above
-  }
-
-  prove if main_line(lines, at - 1) returns above {
-    main_line(lines, at) returns line and identical(line, above)
-  }
-
-  prove if head_line(lines, at - 1) returns above {
-    head_line(lines, at) returns line and identical(line, above)
-  }
 }
