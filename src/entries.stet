@@ -47,8 +47,7 @@ pub fn Entry.phrases_of(self, number: [Int]) -> [Name] {
   if @phrases is some(phrases) and phrases.value.get(number) is some(names) { names } else { [] }
 }
 
-// The sense and the phrase name each other, and the phrase inherits the labels that it doesn't
-// drop.
+// The sense and the phrase name each other, and the phrase inherits what it doesn't drop.
 pub spec fn Entry.owns(self, number: [Int], phrase: Entry, dropped: [Text]) -> Bool {
   phrase.owner is some(owner)
     and owner.name == @name

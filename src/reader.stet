@@ -191,6 +191,7 @@ fn read_block(lines: [Line], start: Int, end: Int) -> List<Entry> {
   var nesting = Nesting { start, word: start, latest: start }
   proof headword_begins_block(block, nesting, lines, start)
   for at in start + 1..end {
+    // The lines so far are kept and well placed, and the state is what looking back would find.
     invariant has_read(block.drafts, lines, start, at) and is_in_scope(block, lines, start, at)
     invariant is_nesting(nesting, lines, start, at)
     invariant every done in start..at { is_well_placed(lines, done) }
@@ -276,10 +277,16 @@ fn Draft.read_derived_form(edit self, line: Line) -> Draft {
   symbols = line.symbols("+".size)
   (written, rest) = split_before(symbols, ['[', ':'])
   (name, headword) = read_form_name(@headword, written)
-  Draft {
-    entry: @entry.derive(name, read_head(line.number, name, headword.expand(rest))),
-    headword,
+  head = read_head(line.number, name, headword.expand(rest))
+  spec dropped = head.dropped
+  entry = @entry.derive(name, head)
+
+  // A headword inherits nothing, so it passes on only the labels of its own line.
+  prove if inherits(@entry, []) {
+    inherits(entry, without(@entry.outline.senses[[]].labels, dropped))
   }
+
+  Draft { entry, headword }
 }
 
 fn read_form_name(main: Headword, written: [Symbol]) -> (Name, Headword) {
@@ -308,7 +315,7 @@ fn read_name(written: [Symbol]) -> (Name, Headword) {
 
 // Reads the `[labels]: definition` that follows a headword.
 fn read_head(line: Int, name: Name, symbols: [Symbol]) -> Head {
-  // scope.stet relies on this: the labels are kept, and the definition is read in this entry.
+  // scope.stet relies on this: the labels are kept, and `name` is implied in a reference.
   claim if succeeds {
     read_labels(symbols) returns (written, after)
       and result.sense.line == line

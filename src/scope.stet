@@ -1,5 +1,5 @@
 // What the reader's claims say: which word is in scope on each line, and what the line then means.
-// None of this is built. It looks back from each line, where the reader carries a Draft forward.
+// None of this is built. It looks back from each line, where the reader carries its state forward.
 part of reader
 
 // The nearest line that isn't indented, which may be this one.

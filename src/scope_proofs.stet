@@ -155,12 +155,6 @@ proof fn growing_keeps_labels(before: Draft, after: Draft, number: SenseNumber) 
   claim every label: Text {
     after.entry.outline.covers(number, label) == before.entry.outline.covers(number, label)
   }
-
-  prove every above: SenseNumber {
-    if above.is_prefix_of(number) { before.entry.outline.senses.has(above) }
-  } by {
-    prove above == number[..above.size]
-  }
 }
 
 proof fn growing_keeps_link(
@@ -187,11 +181,8 @@ proof fn line_stays_kept(before: [Draft], after: [Draft], changed: Int, lines: [
   require is_kept(before, lines, at)
   claim is_kept(after, lines, at)
 
-  prove every i in 0..before.size { grows(before[i], after[i]) }
   prove every i in 0..before.size {
     if has_line(before[i].entry, lines, at) { has_line(after[i].entry, lines, at) }
-  } by {
-    growing_keeps_line(before[i], after[i], lines, at)
   }
 
   prove every i in 0..before.size {
@@ -244,8 +235,6 @@ proof fn earlier_lines_stay(
           is_word_draft(after.drafts[d], lines, i)
         }
     }
-  } by {
-    growing_keeps_line(before.drafts[changed], after.drafts[changed], lines, i)
   }
 }
 
@@ -439,14 +428,5 @@ proof fn entries_keep_lines(
     and every i, entry in entries { identical(entry, drafts[i].entry) }
   claim every at in start..end {
     is_linked(entries, lines, at) and any entry in entries { has_line(entry, lines, at) }
-  } by {
-    prove is_kept(drafts, lines, at)
-    prove every i in 0..drafts.size {
-      every j in 0..drafts.size {
-        if are_linked(drafts[i].entry, drafts[j].entry, lines, at) {
-          are_linked(entries[i], entries[j], lines, at)
-        }
-      }
-    }
   }
 }
