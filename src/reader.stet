@@ -147,9 +147,11 @@ fn indented_count(lines: [Line]) -> Int {
   lines.find_where(line => not line.is_indented()) else lines.size
 }
 
-fn Line.is_derived_form(self) -> Bool { @first_word().starts_with("+") }
+fn Line.first_char(self) -> Char? { @text.chars.first_where(char => not char.is_space()) }
 
-fn Line.is_phrase(self) -> Bool { @first_word().starts_with("*") }
+fn Line.is_derived_form(self) -> Bool { @first_char() == '+' }
+
+fn Line.is_phrase(self) -> Bool { @first_char() == '*' }
 
 // This is [] for any line but a sense's.
 fn Line.sense_number(self) -> SenseNumber {
