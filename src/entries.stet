@@ -25,6 +25,7 @@ pub fn Entry.new(take name: Name, take head: Sense) -> Entry {
 // Makes the entry of a derived form. It stands beneath the headword's line and beside the numbered
 // senses, so only that line's labels cover it.
 pub fn Entry.derive(edit self, take name: Name, take head: Head) -> Entry {
+  claim succeeds == every label in head.dropped { @outline.covers([], label) }
   claim if succeeds {
     every label: Text {
       result.outline.inherited.has(label)
