@@ -56,36 +56,84 @@ Each other line is one of these, and can be of any length:
 | `headword [labels]: definition` | An entry. It isn't indented. The labels are optional, and so is the definition if anything is beneath it. |
 | `2.1 [labels] definition` | A sense, which is indented. Its number says where it belongs, at any indent: 2.1 is beneath 2. Numbers start at 1 and have no gaps. One colon at the start of the definition is dropped, as in `1 [dated]: a gate` or `2 : a harbor`, and `\:` is kept. |
 | `+ ~ion [labels]: definition` | A derived form, also indented. It becomes an entry of its own, and needs no definition. The senses that follow it are its own, and start again at 1. |
+| `* ~ home [labels]: definition` | A phrase or a compound, also indented. It becomes an entry of its own, and needs a definition or senses. See [Phrases](#phrases). |
 
-A sense that follows a derived form has to be indented more than that form's `+`, so a headword's
-own senses go above its derived forms. A derived form always belongs to the headword, so its `+`
-may not be indented more than the headword's sense 1, or than an earlier `+` under that headword. A
-tab reaches the next multiple of eight columns, and any other space is one column.
+A sense that follows a derived form, and isn't a phrase's, has to be indented more than that form's
+`+`, so a headword's own senses go above its derived forms. A derived form always belongs to the
+headword, so its `+` may not be indented more than the headword's sense 1, or than an earlier `+` or
+`*` under that headword. A tab reaches the next multiple of eight columns, and any other space is
+one column.
 
 | Mark | What it means |
 |-|-|
 | `navigat\|e` | The stem of this headword is "navigat". With no bar, it's the whole word. |
 | `+ circum~` | A derived form that ends in `~` or `~~`, and has no bar of its own, keeps its headword's, as if it were `circumnavigat\|e`. A homograph number makes no difference. |
-| `~` or `⁓` | The headword, as in `to ~`, `~'s` and `~-line`. After a derived form has been spelled, it means that form, until the next form or entry. |
+| `~` or `⁓` | The headword, as in `to ~`, `~'s` and `~-line`. After a derived form has been spelled, it means that form, until the next form or entry. In a phrase, it means its owner's word. |
 | `~ion` | The stem, since a letter follows. |
 | `~~s` | The whole headword, though a letter follows. Under `moor\|ing`, `~s` is "moors" and `~~s` is "moorings". |
 | `bow^2` | A homograph, printed as bow². Entries that share a spelling each need their own number. |
 | `[nautical, dated]` | Labels, for this line and all that's beneath it. |
+| `[verb, -noun]` | On a `+` or `*` line, this entry doesn't inherit "noun". A label there or beneath may bring it back. It's a mistake on any other line, or if "noun" wouldn't be inherited. `\-` is a plain hyphen. |
 | `{proue}` | A translation for the reverse list. Leave an article outside, as in `la {proue}`. |
 | `<stern>`, `<bow^1 #2.1>`, `<#2>` | A reference to an entry, to a sense of one, or to a sense of this entry. It needs the homograph number if the spelling is shared. |
 | `\` | The next character is ordinary, as in `\~`, `\[` and `\\`. |
+
+### Phrases
+```text
+sheet [nautical]
+  1 [noun] a rope: {écoute}
+    * ~ home [verb, -noun]: to haul a ~ tight: {border}
+  * three ~s to the wind: {ivre}
+```
+
+has these entries:
+
+```text
+sheet [nautical]
+  1 [nautical, noun] a rope: écoute
+    Phrases: sheet home
+  Phrases: three sheets to the wind
+
+sheet home [nautical, verb]
+  to haul a sheet tight: border
+  Phrase of: sheet (sense 1)
+
+three sheets to the wind [nautical]
+  ivre
+  Phrase of: sheet
+```
+
+A phrase is sorted, referred to, quoted and reverse-listed like any other entry, and needs a
+homograph number if its spelling is shared. It takes no bar. An unindented `*` is a mistake, so
+write `\*` to begin a headword.
+- **Its owner** is the nearest line above that's indented less: a headword, a derived form or a
+  sense, but not a phrase or a phrase's sense. Between a sense and its phrase there may be only its
+  subsenses, other phrases and their senses. A phrase inherits all the labels that cover its owner,
+  and the owner needs no definition.
+- **Its senses** are those right after it that are indented more than its `*`, and start at 1. Any
+  other sense ends the phrase, and is read as if the phrase weren't there.
+- **A tilde** anywhere in it means the headword or derived form that its owner is, or belongs to.
+  On the `*` line, `<#2>` is that word's sense too. In the phrase's senses, name the word, as in
+  `<~ #2>` or `<~ home #2>`.
 
 ## What's proved, and what's tested
 These are proved, for every input of the step that does the job. They don't rule out a panic or
 running out of memory.
 - **Scope.** Unless a mistake is reported, every line but a blank one or a comment is kept, under
-  its own sense number, in the entry of the nearest headword or derived form. Its tildes are
-  expanded with that word, and a derived form is spelled from the main headword. No entry has any
-  other sense. src/scope.stet states this. Telling whether a line is a comment, is indented or
-  begins with `+`, and reading its number and its headword's spelling, are only tested.
+  its own sense number. A line that's in no phrase is in the entry of the nearest headword or
+  derived form, and its tildes are expanded with that word, whatever phrases come between. A derived
+  form is spelled from the main headword. A phrase's lines are in its own entry, and their tildes
+  are expanded with its owner's word. No entry has any other sense. src/scope.stet states this.
+  Telling whether a line is a comment, is indented or begins with `+` or `*`, and reading its number
+  and its entry's spelling, are only tested.
 - **Indents.** Unless a mistake is reported, a sense goes to a derived form only if it's indented
-  more than that form. No form is indented more than the first line beneath its headword, or than
-  any of that headword's earlier forms. Counting an indent's columns is only tested.
+  more than that form, and a phrase has just the senses right after it that are indented more than
+  it. No form is indented more than any earlier form, phrase or sense 1 under its headword. Counting
+  an indent's columns is only tested.
+- **Owners.** Unless a mistake is reported, a phrase's owner is the nearest line above that's
+  indented less, and is in no phrase. The phrase names that owner, and the owner lists it. No line
+  lists a phrase that it doesn't own. Refusing a phrase when a neighboring sense parts it from its
+  owner is only tested.
 - **Tildes.** The stem is exactly what's before the bar. Each tilde becomes exactly the stem or the
   whole of the word in scope, and the rest of the line is left alone. A derived form's spelling that
   ends in a tilde and has no bar gets one just before its headword's ending, and no other does.
@@ -95,16 +143,19 @@ running out of memory.
   never replaces or changes another, and every sense has all those above it.
 - **Labels.** A sense has its own labels, those of the senses above it and those that its entry
   inherits, and no others. A derived form inherits those on its own headword's line, and none from
-  the numbered senses. Other entries inherit none. Splitting `[a, b]` into labels is only tested.
+  the numbered senses. A phrase inherits those that cover its owner. Both leave out just the ones
+  that they drop, and can drop no other. A headword inherits none. Splitting `[a, -b]` into labels
+  and drops, and refusing a drop on any other line, are only tested.
 - **Brackets.** A pair of brackets opens and closes only at marks that aren't escaped. A definition
   has a translation for each `{…}` and a reference for each `<…>`, and no others. Reading the
   backslashes is only tested.
 - **Homographs.** Adding an entry never replaces or changes another. It's refused exactly when it
   shares a spelling and the two can't be told apart by their numbers. No entry is lost or made up
   between reading and sorting.
-- **References.** `<#2>` names the entry that it's written in, with its homograph number, and any
-  other reference has the name that was written. A reference resolves exactly when one entry fits
-  its name and that entry has the sense, and it resolves to that entry.
+- **References.** `<#2>` names the entry that it's written in, with its homograph number. But on a
+  `*` line it names the owner's word, and in a phrase's sense it's refused. Any other reference has
+  the name that was written. A reference resolves exactly when one entry fits its name and that
+  entry has the sense, and it resolves to that entry.
 - **The reverse list** links a translation to a sense exactly when that sense marks it. That the
   list is made from all the entries is only tested.
 - **Mistakes.** If a mistake of notation is found, two entries can't be told apart or any reference
@@ -116,15 +167,17 @@ running out of memory.
 The proofs take spellings as given, and leave out how the page is laid out. So these are only tested:
 - Which spellings are the same: dropping invisible characters, and treating all kinds of space, or
   the two ways to type an accent, as one.
-- The "Derived from" and "Derived forms" lines, and which section `--only` prints.
+- The "Derived from", "Derived forms", "Phrases" and "Phrase of" lines, and which section `--only`
+  prints.
 - Alphabetical order, and that the printed text shows the senses, labels, quotes and links above.
 - That a whole valid glossary is accepted, and that each mistake of notation is found.
 - Each mistake's line and message.
 
 The tests compare the whole output with a separate model's on generated glossaries, which have
 escapes, accents, Cyrillic, odd spaces, invisible characters, and tildes in labels, translations and
-references. They vary the indents, the comments, the shapes of derived forms and the colons before
-definitions. They put mistakes in those glossaries and expect each on its own line, and they try
-damaged input. Scripts run the built program on 100,000 entries, and on 50,000 mistakes.
+references. They vary the indents, the comments, the shapes of derived forms and phrases, the
+dropped labels and the colons before definitions. They put mistakes in those glossaries and expect
+each on its own line, compare a glossary with and without one of its phrases, and try damaged input.
+Scripts run the built program on 100,000 entries, on 100,000 phrases and on 50,000 mistakes.
 
 One rule is also checked at run time: printing a reference that doesn't resolve would panic.
