@@ -43,9 +43,9 @@
 - A tilde in a reference is only a spelling, so in a homograph, write `<#2>` or `<~^1 #2>`. In a
   phrase's numbered senses, only the second will do.
 - Labels are shown outermost first, and once each. A tilde in a label is expanded where it's written.
-- What follows a label's `-` is read as any label is, so `- noun` drops "noun", `--ish` drops "-ish",
-  and `-` alone is an empty label. A label may be dropped twice on one line, and `[noun, -noun]` is
-  the same as `[-noun, noun]`. Other dashes are plain characters.
+- What follows a label's `-` is read as any label is, so `- noun` drops "noun", `--ish` drops
+  "-ish", and `-` alone is an empty label. A label may be dropped twice on one line, and
+  `[noun, -noun]` is the same as `[-noun, noun]`. Other dashes are plain characters.
 - A label in the middle of a definition is refused, since it's not clear what it would cover.
 - A sense needs a definition, a sense beneath it or a phrase. Its number may end with a period. A
   colon can't touch the number, so `2: a harbor` is refused.

@@ -36,7 +36,7 @@ pub fn Entry.derive(edit self, take name: Name, take head: Head) -> Entry {
   }
 
   // The form's own labels, and those that it drops, don't reach back to its headword.
-  claim identical(@outline, old @outline)
+  claim identical(self, Entry { ..old self, derived: @derived })
 
   inherited = @outline.passed_on([], head.dropped)
   @derived.push(name)

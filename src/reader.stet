@@ -280,15 +280,22 @@ fn Draft.read_derived_form(edit self, line: Line) -> Draft {
   (written, rest) = split_before(symbols, ['[', ':'])
   (name, headword) = read_form_name(@headword, written)
   head = read_head(line.number, name, headword.expand(rest))
-  spec dropped = head.dropped
+  spec first = head
   entry = @entry.derive(name, head)
 
   // A headword inherits nothing, so it passes on only the labels of its own line.
   prove if inherits(@entry, []) {
-    inherits(entry, without(@entry.outline.senses[[]].labels, dropped))
+    inherits(entry, without(@entry.outline.senses[[]].labels, first.dropped))
   }
 
-  Draft { entry, headword }
+  form = Draft { entry, headword }
+
+  // These are the word and the line that scope.stet finds. Saying so keeps the proof quick.
+  prove form_word(@headword, line) returns word and word == form.word()
+  prove head_of(line, 1, form.word()) returns found
+    and found == first
+    and form.has_only(first.sense)
+  form
 }
 
 fn read_form_name(main: Headword, written: [Symbol]) -> (Name, Headword) {
