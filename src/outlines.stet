@@ -43,11 +43,12 @@ pub fn Outline.new(take inherited: Set<Text>, take head: Sense) -> Outline {
 }
 
 // The next sense is the first one beneath the latest, or the one after it or after any above it.
+// This subtracts, since `latest` may come from a faulty line, and be too large to add to.
 pub fn is_next(number: [Int], latest: [Int]) -> Bool {
   last = number.last() else return false
   depth = number.size - 1
   latest.starts_with(number[..depth])
-    and last == if depth == latest.size { 1 } else { latest[depth] + 1 }
+    and last - 1 == if depth == latest.size { 0 } else { latest[depth] }
 }
 
 pub fn Outline.add(edit self, number: [Int], take sense: Sense) {

@@ -88,6 +88,12 @@ test "the line above says which sense is next, even if its entry has a mistake" 
   expect problems("row\n  1 to ~\n  + ~er\n2 stroke: an engine") == []
 }
 
+test "the largest sense number is only a mistake, even above an unindented number" {
+  expect problems(" 9223372036854775807\n4") == [(1, :no_headword_yet), (2, :undefined)]
+  expect problems("aft\n  9223372036854775807 a\n  * b: c\n4 stroke: an engine")
+    == [(2, :out_of_order("9223372036854775807", "1"))]
+}
+
 test "each mistake is reported with its line" {
   expect problems("  1 back") == [(1, :no_headword_yet)]
   expect problems("aft\n  back") == [(2, :not_a_sense)]
