@@ -1,9 +1,9 @@
 # Notes
 
 ## Open questions
-- **Which sense could come next outside a headword's phrase that follows a derived form?** Here it's
-  the form's next sense, as if the phrase weren't there, so that number is refused at the start of
-  an unindented line. No indent would make it a sense there, so it could be taken as a headword.
+- **Which homograph gets a "See also" line?** A phrase can't say which "bow" it has in it, so each
+  entry with that spelling names "port bow". But a phrase that's written under one of them is taken
+  to mean that one, so "bow line" under bow¹ isn't named under bow².
 
 ## Rules that must always hold
 1. A label applies to its own sense and those beneath it, and never to a neighbor. Only a derived
@@ -17,6 +17,9 @@
 8. A phrase has exactly one owner, and each names the other. Its labels are its own and that
    owner's, less those I dropped.
 9. Adding a phrase never changes the labels, sense number or tildes of a line outside it.
+10. A "See also" line names only phrases that have that entry's word in them, and never the entry
+    itself or a phrase that it or its senses own.
+11. "See also" lines change nothing else that's printed.
 
 ## Other rules
 - Entries and translations are sorted letter by letter, ignoring case, accents, spaces and
@@ -51,12 +54,18 @@
   colon can't touch the number, so `2: a harbor` is refused.
 - An unindented line that begins with `+` or `*`, or with a sense number that could follow the line
   above, is refused as a slip. After a phrase or its senses, so is a number that could follow the
-  last line outside any phrase. Other headwords may begin with a number.
+  last line outside any phrase, even if that's a derived form's and the phrase is the headword's.
+  Other headwords may begin with a number.
 - No space is needed after a `+` or a `*`.
 - An unindented `#` before a letter or a decimal digit of any script is a faulty headword. It ends
   the entry above, and the indented lines beneath it add no mistakes. `#½` begins a comment.
 - Beneath a sense, each reference quotes its target's definition, if it has one. Quotes go one level
   deep, so references may form a circle, and that isn't reported.
+- For "See also", a space of any kind parts a phrase's words, and so does an escaped space, hyphen
+  or comma. Other dashes don't.
+- A headword of several words isn't one of its phrase's words, so "lee shore track", written under
+  "lee shore", is named under "lee" and "shore".
+- A phrase of one word is named under its own homographs.
 - A translation that one sense marks twice is listed once. With no translations, the reverse list
   and its heading are left out.
 - Runs of spaces and tabs become one space. Other control characters, and Unicode's line and
