@@ -6,6 +6,7 @@ import ./mistakes { Problem }
 import ./outlines { Sense }
 import ./reader
 import ./reverse_list
+import ./see_also { WordIndex }
 
 const reverse_heading = "\nReverse word list\n-----------------\n"
 
@@ -42,7 +43,8 @@ pub fn expand(input: [u8], only: Section? = none) -> Text {
 }
 
 fn entries_text(glossary: Glossary, entries: [Entry]) -> Text {
-  entries.map(entry => layout.entry_text(glossary, entry)).join("\n")
+  index = WordIndex(entries)
+  entries.map(entry => layout.entry_text(glossary, entry, index.phrases_for(entry.name))).join("\n")
 }
 
 fn reverse_text(glossary: Glossary, entries: [Entry]) -> Text {

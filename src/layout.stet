@@ -8,7 +8,7 @@ import ./outlines { Sense, dotted }
 import ./reverse_list { Link }
 
 // Each sense has a line, which is indented by its depth and shows every label that covers it.
-pub fn entry_text(glossary: Glossary, entry: Entry) -> Text {
+pub fn entry_text(glossary: Glossary, entry: Entry, see_also: [Name]) -> Text {
   var text = ""
   for number, sense in entry.outline.senses {
     labels = label_text(entry, number)
@@ -35,15 +35,18 @@ pub fn entry_text(glossary: Glossary, entry: Entry) -> Text {
     text.add("  Derived forms: {entry.derived.map(name => name.printed()).join(", ")}\n")
   }
 
+  if not see_also.is_empty() { text.add("  See also: {phrase_list(see_also)}\n") }
   text
 }
 
 fn add_phrases(edit text: Text, entry: Entry, number: [Int]) {
-  names = entry.phrases_of(number).map(name => name.printed())
+  names = entry.phrases_of(number)
   if not names.is_empty() {
-    text.add("{"  ".repeat(number.size + 1)}Phrases: {names.join("; ")}\n")
+    text.add("{"  ".repeat(number.size + 1)}Phrases: {phrase_list(names)}\n")
   }
 }
+
+fn phrase_list(names: [Name]) -> Text { names.map(name => name.printed()).join("; ") }
 
 // Each translation has a line, which lists its senses and the labels that cover them.
 pub fn reverse_text(glossary: Glossary, links: [Link]) -> Text {

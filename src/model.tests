@@ -378,6 +378,21 @@ fn Model.sense(self, at: Int) -> Text {
   lines.join("") + if row.number.is_empty() { "" } else { @phrases(at, indent + "  ") }
 }
 
+// A word has no gap in it, and stands between two gaps or ends of the spelling.
+fn Row.has_word(self, word: Str) -> Bool {
+  padded = " {@spelling()} ".replace("-", " ").replace(",", " ")
+  not word.has(' ') and padded.contains(" {word} ")
+}
+
+fn Model.see_also(self, head: Row, sorted: [Row]) -> Text {
+  word = head.spelling()
+  names = sorted
+    .filter(row => row.is_phrase() and row.entry != head.entry)
+    .filter(row => row.has_word(word) and @rows[row.word].spelling() != word)
+    .map(row => @name(row))
+  if names.is_empty() { "" } else { "  See also: {names.join("; ")}\n" }
+}
+
 fn Model.entry(self, head: Row) -> Text {
   var text = ""
   for at, row in @rows {
@@ -406,7 +421,8 @@ pub fn Model.output(self) -> Text {
     list += "{translation} → {sources.map(row => @place(row) + @labels(row)).join("; ")}\n"
   }
 
-  sorted.filter(row => row.number.is_empty()).map(row => @entry(row)).join("\n")
+  heads = sorted.filter(row => row.number.is_empty())
+  heads.map(row => @entry(row) + @see_also(row, heads)).join("\n")
     + if list == "" { "" } else { "\nReverse word list\n-----------------\n" + list }
 }
 
