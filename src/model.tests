@@ -31,13 +31,16 @@ pub table Form  | written: Str    | whole: Str  | stem: Str {
   spelled_out   | "remooring"     | "remooring" | "remooring"
 }
 
-pub table Phrase | written: Str  | title: Str {
-  particle       | "~ \u{a0}up " | "W up"
-  suffix         | "~ing"        | "Sing"
-  alone          | "~"           | "W"
-  compound       | "re⁓"         | "reW"
-  plural         | `all ~~s\|\:` | "all Ws|:"
-  spelled_out    | "lee shore"   | "lee shore"
+pub table Phrase | written: Str                    | title: Str {
+  particle       | "~ \u{a0}up "                   | "W up"
+  suffix         | "~ing"                          | "Sing"
+  alone          | "~"                             | "W"
+  compound       | "re⁓"                           | "reW"
+  plural         | `all ~~s\|\:`                   | "all Ws|:"
+  spelled_out    | "lee shore"                     | "lee shore"
+  one_word       | "shore"                         | "shore"
+  other_words    | "bow-~, moor,bow mooring"       | "bow-W, moor,bow mooring"
+  near_misses    | "якорь e\u{301}tai sails bow's" | "якорь e\u{301}tai sails bow's"
 }
 
 // Each of these can be a label, a translation or plain words.

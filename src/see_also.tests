@@ -246,3 +246,61 @@ test "the reverse list has no pointers" {
 
     """
 }
+
+// Returns each "See also" line, after the name of the entry that it ends.
+fn pointers(lines: [Str]) -> List<Text> {
+  expand(lines.join("\n"), only: :entries).split_text("\n\n").filter_map(entry => {
+    (_, some(names)) = entry.trim_end().cut_text("\n  See also: ") else return none
+    "{entry.cut('\n').0}: {names}"
+  })
+}
+
+test "each homograph of a word names the phrase, which has its own number" {
+  expect pointers(["bow^2: x", "bow^1: x", "port", "  * ~ bow^10: x", "  * ~ bow^2: x"])
+    == ["bow¹: port bow²; port bow¹⁰", "bow²: port bow²; port bow¹⁰"]
+}
+
+test "a phrase that's written under one homograph isn't named under another" {
+  expect pointers(["bow^1", "  * {each("~", "bow")} line: x", "bow^2: x", "line: x"])
+    == ["line: bow line"]
+}
+
+test "a phrase of one word is named under its homographs, but never under itself" {
+  expect pointers(["sheet", "  * main~^1: x", "main", "  * ~sheet^2: x", "mainsheet^3: x"])
+    == ["mainsheet¹: mainsheet²", "mainsheet²: mainsheet¹", "mainsheet³: mainsheet¹; mainsheet²"]
+}
+
+test "a headword names a phrase of its derived form" {
+  expect pointers(["moor", "  + ~ing", "    1", "      * moor to a ~: x"])
+    == ["moor: moor to a mooring"]
+}
+
+test "the words of a headword of several words each name its phrase" {
+  expect pointers(["lee shore", "  * ~ track: x", "lee: x", "shore: x"])
+    == ["lee: lee shore track", "shore: lee shore track"]
+}
+
+test "a headword or a derived form is never named" {
+  expect pointers(["lee shore: x", "shore: x", "  + ~-line", "  + off ~", "line: x"]) == []
+}
+
+test "an entry with a hyphen or a comma in it has no line" {
+  expect pointers(["lee-way: x", "-ward: x", "aye,: x", "make", "  * aye, ~ lee-way -ward: x"])
+    == []
+}
+
+test "any kind of space parts words, escaped or not, but another dash doesn't" {
+  gap = each("\t", "\u{a0}", `\ `, "\\\u{a0}", "\\\u{3000}", `\-`, `\,`, " -- ")
+  expect pointers(["light: x", "stern", "  * ~{gap}light: x"]).size == 1
+  expect pointers(["light: x", "stern", "  * ~{each("\u{2010}", "–", "/")}light: x"]) == []
+}
+
+test "accents count in a word, however they were typed" {
+  glossary = [
+    "{each("étai", "e\u{301}tai")}: x",
+    "etai: x",
+    "faux",
+    "  * ~ {each("étai", "e\u{301}tai")}: x",
+  ]
+  expect pointers(glossary) == ["étai: faux étai"]
+}
