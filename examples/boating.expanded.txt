@@ -1,6 +1,6 @@
 anchor [nautical]
   1 [nautical, noun] a heavy hook that holds a boat in place: ancre
-    Phrases: weigh anchor
+    Phrases: weigh anchor; anchor light
     1.1 [nautical, noun, dated] the anchor is aweigh, it has left the bottom: l'ancre est dérapée
     1.2 [nautical, noun] sea anchor, a drag that keeps the bow¹ (sense 1) to the waves: ancre flottante
       → bow¹ (sense 1) [nautical]: the front of a boat: proue, avant; the opposite of stern
@@ -11,6 +11,10 @@ anchor [nautical]
 anchorage [nautical]
   a place to lie in shelter: mouillage
   Derived from: anchor
+
+anchor light [nautical, noun]
+  a white lamp shown at night: feu de mouillage
+  Phrase of: anchor (sense 1)
 
 bow¹ [nautical]
   1 [nautical] the front of a boat: proue, avant; the opposite of stern
@@ -42,6 +46,10 @@ heave to [nautical, verb]
 knot
   1 [ropework] a fastening tied in a line: nœud
   2 [navigation] one nautical mile an hour: nœud
+
+light [nautical]
+  a lamp: feu
+  See also: anchor light; stern light
 
 mainsheet [nautical, noun]
   the sheet (sense 1) of the mainsail: grande écoute
@@ -87,6 +95,11 @@ sheet home [nautical, verb]
 
 stern [nautical]
   the back of a boat: poupe, arrière
+  Phrases: stern light
+
+stern light [nautical]
+  a white lamp that shows aft: feu de poupe
+  Phrase of: stern
 
 three sheets to the wind [informal]
   ivre
@@ -111,6 +124,9 @@ capeyer → heave to (sense 2) [nautical, verb, storm]
 coffre → mooring buoy [nautical]
 dérapée → anchor (sense 1.1) [nautical, noun, dated]
 écoute → sheet (sense 1) [nautical, noun]
+feu → light [nautical]
+feu de mouillage → anchor light [nautical, noun]
+feu de poupe → stern light [nautical]
 franchir → navigate (sense 2) [formal]
 grande écoute → mainsheet [nautical, noun]
 haler → heave [nautical, verb]

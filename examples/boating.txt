@@ -5,6 +5,7 @@ anchor [nautical]
     1.1 [dated] the ~ is aweigh, it has left the bottom: l'ancre est {dérapée}
     1.2 sea ~, a drag that keeps the <bow^1 #1> to the waves: {ancre flottante}
     * weigh ~ [verb, -noun]: to haul up the <#1>: {lever l'ancre}
+    * ~ light: a white lamp shown at night: {feu de mouillage}
   2 [verb] to lie to an ~: {mouiller}; compare <moor #1>
   + ~age: a place to lie in shelter: {mouillage}
 
@@ -23,6 +24,8 @@ heav|e [nautical, verb]: to haul: {haler}
 knot
   1 [ropework] a fastening tied in a line: {nœud}
   2 [navigation] one nautical mile an hour: {nœud}
+
+light [nautical]: a lamp: {feu}
 
 moor [nautical]
   1 to make a boat fast: {amarrer}
@@ -45,3 +48,4 @@ sheet [nautical]
   * three ~s to the wind [informal, -nautical]: {ivre}
 
 stern [nautical]: the back of a boat: {poupe}, {arrière}
+  * ~ light: a white lamp that shows aft: {feu de poupe}
