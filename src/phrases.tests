@@ -348,6 +348,10 @@ test "an unindented number is a slip if it could come next in a phrase, or outsi
     == if number is "1.1" | "2" | "3.1" | "4" { ["10: {unindented}"].list() } else { [] }
 }
 
+test "a derived form's next sense number is a slip, even after a phrase of the headword" {
+  expect problems("a\n  + b\n    1 x\n  * c: x\n2 y: x") == ["5: {unindented}"]
+}
+
 test "a phrase that has ended expects no sense, and one with a mistake still does" {
   expect problems("a\n  * b\n    1 x\n    2 x\n  1 x\n3 y: x") == []
   expect problems("a\n  1 x\n  * b: <\n2 y: x") == ["3: < is never closed", "4: {unindented}"]
