@@ -195,6 +195,8 @@ fn read_block(lines: [Line], start: Int, end: Int) -> List<Entry> {
   for at in start + 1..end {
     // The lines so far are kept and well placed, and the state is what looking back would find.
     invariant has_read(block.drafts, lines, start, at) and is_in_scope(block, lines, start, at)
+
+    // `nesting.place` relies on this to give the next line its role.
     invariant is_nesting(nesting, lines, start, at)
     invariant every done in start..at { is_well_placed(lines, done) }
 

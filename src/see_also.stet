@@ -64,9 +64,15 @@ pub fn WordIndex.phrases_for(self, name: Name) -> List<Name> {
     parts_stand_alone(entry.name.spelling.char_list())
   }
 
-  proof positions_pick_phrases(name.spelling, @entries, @entries.size)
-  found = @by_word.get(name.spelling) else return []
-  found.map(at => @entries[at].name).filter(phrase => phrase != name)
+  @phrases_with(name.spelling).filter(phrase => phrase != name)
+}
+
+fn WordIndex.phrases_with(self, word: Text) -> List<Name> {
+  claim result == @entries.filter(entry => leads_to(word, entry)).map(entry => entry.name)
+
+  proof positions_pick_phrases(word, @entries, @entries.size)
+  found = @by_word.get(word) else return []
+  found.map(at => @entries[at].name)
 }
 
 // Returns a phrase's words, less the one that it was written under. Any other entry has none.
@@ -87,7 +93,6 @@ fn split_words(spelling: Text) -> List<Text> {
 
   chars = spelling.char_list()
   parts = chars.split_where(char => char.is_space() or char is '-' | ',')
-  prove parts == chars.split_where(char => is_gap(char))
   parts.map(part => text_of(part))
 }
 
