@@ -116,6 +116,25 @@ write `\*` to begin a headword.
   On the `*` line, `<#2>` is that word's sense too. In the phrase's senses, name the word, as in
   `<~ #2>` or `<~ home #2>`.
 
+### See also
+A phrase is also named under each of its other words that has an entry. With `* ~ light` written
+under both "anchor" and "stern", the entry for "light" ends with this line:
+
+```text
+light [nautical]
+  a lamp: feu
+  See also: anchor light; stern light
+```
+
+- **A phrase's words** are what stands between the spaces, hyphens and commas of its spelling, once
+  its tildes are expanded. The headword or derived form that it was written under is left out, and a
+  word with no entry is passed over.
+- **The entry** may be a headword, a derived form or another phrase, and the word has to be its
+  whole spelling. So "lights", "Light" and "light's" don't count for "light", and "lee shore" never
+  gets the line. If homographs share the spelling, each gets it.
+- **The line** names each phrase once, in the dictionary's order. It never names the entry itself, a
+  headword or a derived form.
+
 ## What's proved, and what's tested
 These are proved, for every input of the step that does the job. They don't rule out a panic or
 running out of memory.
@@ -156,6 +175,11 @@ running out of memory.
   `*` line it names the owner's word, and in a phrase's sense it's refused. Any other reference has
   the name that was written. A reference resolves exactly when one entry fits its name and that
   entry has the sense, and it resolves to that entry.
+- **See also.** The list that's worked out for an entry has just the other phrases that have its
+  spelling as a word and weren't written under that spelling, once each and in the entries' order.
+  So it never has the entry itself, a phrase that names the entry as its owner, or one that lacks
+  the word. That each entry is printed with its own list, made from all the entries, and that
+  nothing else on the page changes, are only tested.
 - **The reverse list** links a translation to a sense exactly when that sense marks it. That the
   list is made from all the entries is only tested.
 - **Mistakes.** If a mistake of notation is found, two entries can't be told apart or any reference
@@ -167,8 +191,8 @@ running out of memory.
 The proofs take spellings as given, and leave out how the page is laid out. So these are only tested:
 - Which spellings are the same: dropping invisible characters, and treating all kinds of space, or
   the two ways to type an accent, as one.
-- The "Derived from", "Derived forms", "Phrases" and "Phrase of" lines, and which section `--only`
-  prints.
+- The "Derived from", "Derived forms", "Phrases", "Phrase of" and "See also" lines, and which
+  section `--only` prints.
 - Alphabetical order, and that the printed text shows the senses, labels, quotes and links above.
 - That a whole valid glossary is accepted, and that each mistake of notation is found.
 - Each mistake's line and message.
@@ -178,6 +202,7 @@ escapes, accents, Cyrillic, odd spaces, invisible characters, and tildes in labe
 references. They vary the indents, the comments, the shapes of derived forms and phrases, the
 dropped labels and the colons before definitions. They put mistakes in those glossaries and expect
 each on its own line, compare a glossary with and without one of its phrases, and try damaged input.
-Scripts run the built program on 100,000 entries, on 100,000 phrases and on 50,000 mistakes.
+Scripts run the built program on 100,000 entries, on 100,000 phrases, on 50,000 "See also" lines
+and on 50,000 mistakes.
 
 One rule is also checked at run time: printing a reference that doesn't resolve would panic.
