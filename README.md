@@ -136,38 +136,34 @@ light [nautical]
   headword or a derived form.
 
 ## What's proved, and what's tested
-These are proved, for every input of the step that does the job. They don't rule out a panic or
+Each rule below is proved of the step that does the job, apart from what it says is only tested. The
+rules about where a line belongs hold unless a mistake is reported. No proof rules out a panic or
 running out of memory.
-- **Scope.** Unless a mistake is reported, every line but a blank one or a comment is kept, under
-  its own sense number. A line that's in no phrase is in the entry of the nearest headword or
-  derived form, and its tildes are expanded with that word, whatever phrases come between. A derived
-  form is spelled from the main headword. A phrase's lines are in its own entry, and their tildes
-  are expanded with its owner's word. No entry has any other sense. src/scope.stet states this.
-  Telling whether a line is a comment, is indented or begins with `+` or `*`, and reading its number
-  and its entry's spelling, are only tested.
-- **Indents.** Unless a mistake is reported, a sense goes to a derived form only if it's indented
-  more than that form, and a phrase has just the senses right after it that are indented more than
-  it. No form is indented more than any earlier form, phrase or sense 1 under its headword. Counting
-  an indent's columns is only tested.
-- **Owners.** Unless a mistake is reported, a phrase's owner is the nearest line above that's
-  indented less, and is in no phrase. The phrase names that owner, and the owner lists it. No line
-  lists a phrase that it doesn't own. Refusing a phrase when a neighboring sense parts it from its
-  owner is only tested.
+- **Scope.** Every line but a blank one or a comment goes into an entry, under its own sense number,
+  and no entry has any other sense. A phrase's lines go to its own entry, and their tildes mean its
+  owner's word. Any other line goes to the nearest headword or derived form, and its tildes mean
+  that word, whatever phrases come between. A derived form is spelled from the main headword.
+  src/scope.stet states this.
+- **Indents.** A sense goes to a derived form only if it's indented more than that form. A phrase
+  has just the senses right after it that are indented more than it. No form is indented more than
+  any earlier form, phrase or sense 1 under its headword.
+- **Owners.** A phrase's owner is the nearest line above that's indented less, and that line is
+  never a phrase or a phrase's sense. The phrase names its owner, and the owner lists it. No line
+  lists a phrase that it doesn't own. Refusing a phrase when a neighboring sense comes between it
+  and its owner is only tested.
 - **Tildes.** The stem is exactly what's before the bar. Each tilde becomes exactly the stem or the
-  whole of the word in scope, and the rest of the line is left alone. A derived form's spelling that
-  ends in a tilde and has no bar gets one just before its headword's ending, and no other does.
-  Which characters are tildes, which begin an ending, and where a form's spelling ends, are only
-  tested.
-- **Senses.** A sense number is accepted exactly when it goes on from the one before. Adding a sense
-  never replaces or changes another, and every sense has all those above it.
-- **Labels.** A sense has its own labels, those of the senses above it and those that its entry
-  inherits, and no others. A derived form inherits those on its own headword's line, and none from
-  the numbered senses. A phrase inherits those that cover its owner. Both leave out just the ones
-  that they drop, and can drop no other. A headword inherits none. Splitting `[a, -b]` into labels
-  and drops, and refusing a drop on any other line, are only tested.
+  whole of the word in scope, and expanding it changes nothing else in the line. Telling what begins
+  an ending is only tested. So is that a form such as `+ circum~` keeps its headword's bar: the step
+  that places the bar is proved, but not that it's used.
+- **Senses.** A sense number is accepted exactly when it goes on from the one before it in its
+  entry. Adding a sense never replaces or changes another, and there's no sense 2.1 without a 2.
+- **Labels.** A sense has its own labels, those of the senses that it's beneath and those that its
+  entry inherits, and no others. A derived form inherits those on its own headword's line, and none
+  from the numbered senses. A phrase inherits those that cover its owner. Both leave out just the
+  ones that they drop, and can drop only what they would inherit. A headword inherits none. Refusing
+  a drop on any other line is only tested.
 - **Brackets.** A pair of brackets opens and closes only at marks that aren't escaped. A definition
-  has a translation for each `{…}` and a reference for each `<…>`, and no others. Reading the
-  backslashes is only tested.
+  has a translation for each `{…}` and a reference for each `<…>`, and no others.
 - **Homographs.** Adding an entry never replaces or changes another. It's refused exactly when it
   shares a spelling and the two can't be told apart by their numbers. No entry is lost or made up
   between reading and sorting.
@@ -175,27 +171,33 @@ running out of memory.
   `*` line it names the owner's word, and in a phrase's sense it's refused. Any other reference has
   the name that was written. A reference resolves exactly when one entry fits its name and that
   entry has the sense, and it resolves to that entry.
-- **See also.** The list that's worked out for an entry has just the other phrases that have its
-  spelling as a word and weren't written under that spelling, once each and in the entries' order.
-  So it never has the entry itself, a phrase that names the entry as its owner, or one that lacks
-  the word. That each entry is printed with its own list, made from all the entries, and that
-  nothing else on the page changes, are only tested.
-- **The reverse list** links a translation to a sense exactly when that sense marks it. That the
-  list is made from all the entries is only tested.
+- **See also.** An entry's list has just the other phrases that have its spelling as a word and
+  weren't written under that spelling, once each and in the entries' order. So it never has the
+  entry itself, a phrase that it or its senses own, or one that lacks the word.
+- **The reverse list** links a translation to a sense exactly when that sense marks it.
 - **Mistakes.** If a mistake of notation is found, two entries can't be told apart or any reference
   doesn't resolve, no dictionary is printed and the exit code is 1, with or without `--only`.
   Refusing a control character in a comment or a blank line is only tested.
-- **Success.** Apart from `--help`, exit code 0 means that the whole input was read and expanded,
-  and that the resulting text was printed in full, with nothing else.
+- **Success.** With valid options and no `--help`, exit code 0 means that the input was read to its
+  end and expanded, and that the resulting text was printed in full, with nothing else. That the
+  input is the file you named, and that a wrong option exits with 2, are only tested.
 
-The proofs take spellings as given, and leave out how the page is laid out. So these are only tested:
-- Which spellings are the same: dropping invisible characters, and treating all kinds of space, or
-  the two ways to type an accent, as one.
-- The "Derived from", "Derived forms", "Phrases", "Phrase of" and "See also" lines, and which
-  section `--only` prints.
-- Alphabetical order, and that the printed text shows the senses, labels, quotes and links above.
-- That a whole valid glossary is accepted, and that each mistake of notation is found.
-- Each mistake's line and message.
+The proofs leave out most of how a line's characters are read, and all of how the page is laid out.
+So for every rule above, these are only tested:
+- **Reading a line:** whether it's a comment, a headword, a sense, a form or a phrase, and how far
+  it's indented. So are finding its tildes and backslashes, and splitting `[a, -b]` into labels and
+  drops.
+- **Reading a number,** whether a sense's or a homograph's, on its own line or in a reference.
+- **Reading a spelling,** and which spellings are the same: dropping invisible characters, and
+  treating all kinds of space, or the two ways to type an accent, as one.
+- **A definition's wording:** that its words are all kept, and stay in order.
+- **What's printed:** that every entry is there, in alphabetical order, with the senses, labels and
+  quotes that were worked out for it, and its own "Derived from", "Derived forms", "Phrases",
+  "Phrase of" and "See also" lines. So is which section `--only` prints.
+- **The two lists:** that "See also" and the reverse list are made from all the entries, that the
+  reverse list prints each link, and that "See also" changes nothing else on the page.
+- **Finding mistakes:** that a valid glossary is accepted, and that each mistake of notation is
+  found. So are each mistake's line and message.
 
 The tests compare the whole output with a separate model's on generated glossaries, which have
 escapes, accents, Cyrillic, odd spaces, invisible characters, and tildes in labels, translations and
