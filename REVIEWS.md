@@ -52,3 +52,47 @@ failed. README.md now says that each of these jobs is only tested.
 - `+ circum~` lost its headword's bar, and gave "circumnavigateion" again.
 - A wrong option exited with 0.
 - With `--only`, standard input was read in place of the named file.
+
+## 2027-01-07, a second review, at 0ff8551
+**No bug found.** I looked where the review above didn't. As the issue asked, I didn't check what
+README.md calls proved.
+
+### What I tried
+- 144,567 characters of Unicode 14, each in a stem, a label, a translation and a reference, and
+  after a tilde. Every entry and link was right. Nor was there a panic with any assigned character
+  in an indent, a number or an escape. I left out the private-use ones.
+- The boating example, shuffled 3,000 times, with mixed line ends, comments and both ways to type an
+  accent. The dictionary differed only in how its accents were typed. One mistake put into each was
+  reported once, on its own line, with or without `--only`.
+- About 60 cases by hand: wrapped lines, other dictionaries' habits, the wording of the messages,
+  and the order of words in other scripts.
+- Each standard stream stalled for five minutes, or non-blocking. A terminal, a socket, input a byte
+  at a time, signals and a limit on file size. Nothing was lost with exit code 0.
+- Wrong and repeated options, and file names with a hyphen, a line break or invalid UTF-8.
+- 14 large inputs of odd shapes, each in under a second, such as a line of 10 MB, senses 1,000 deep,
+  a circle of 100,000 references and 50,000 dropped labels.
+
+### For the owner to decide
+These add to the six above. Each exits with 0 and no warning.
+
+7. **Hindi words are sorted without their vowel signs,** as if those were accents. The entries कमल,
+   काठ, कील and कुआँ are in order both in a Hindi dictionary and in Unicode, but print as कुआँ, काठ,
+   कमल, कील. Also, Hawaiian's ʻ (U+02BB) sorts after z, so "ʻiako" follows "yawl". This is the
+   nearest to a bug, but NOTES.md says that no language's own alphabet is used. Do you need these?
+8. **A comment at the end of a line is part of the entry.** `sail: {voile} # was {toile}` prints the
+   note, and lists "toile → sail". `sail # todo⏎  1 a ~` has the entry "sail # todo".
+9. **A wrapped line can become a sense or a headword.** README.md doesn't warn against wrapping.
+   - `fathom⏎  1 a depth of about⏎    2 yards: {brasse}` gives "brasse → fathom (sense 2)".
+   - `sail⏎  1 a cloth that drives a⏎boat: {voile}⏎  + ~or` gives "voile → boat" and "boator".
+10. **Two lines that run together are read as one,** so a translation leads to the wrong place.
+    - `cat` of a file with `bow: the front: {proue}` and no last line end, and then one with
+      `stern: the back of the ~: {poupe}`, gives "poupe → bow" and no entry for "stern".
+    - `bow⏎  1 front {proue} 2 a knot {nœud}`, as in print, gives "nœud → bow (sense 1)".
+11. **All that's before the labels or the colon is the spelling.** Should any of these be refused?
+    - `sail (n.): two ~s` prints "two sail (n.)s".
+    - Under "sail", `+ ~or, ~er` is one entry, "sailor, sailer". With its colon forgotten,
+      `+ ~or one who sails` is the entry "sailor one who sails".
+    - Doubling a mark to nest a line, as in `++ ~ly` or `** set ~ for: …`, gives the entries
+      "+ sailly" and "* set sail for".
+12. **A straight and a curly apostrophe are different spellings.** "bo’s’n chair" isn't named under
+    "bo's'n", and `{l'ancre}` and `{l’ancre}` each get a line of the reverse list.
