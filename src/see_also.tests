@@ -255,9 +255,63 @@ fn pointers(lines: [Str]) -> List<Text> {
   })
 }
 
-test "each homograph of a word names the phrase, which has its own number" {
-  expect pointers(["bow^2: x", "bow^1: x", "port", "  * ~ bow^10: x", "  * ~ bow^2: x"])
-    == ["bow¹: port bow²; port bow¹⁰", "bow²: port bow²; port bow¹⁰"]
+test "an entry that shares its spelling has no line, but a number alone doesn't take it away" {
+  glossary = """
+    port^1 [nautical]: the left side
+    port^2: a sweet wine
+    tack: a course
+      * port ~: with the wind on the left
+    light^1: a lamp
+    side: a flank
+      * port ~ light: a red lamp
+    sheet: a rope
+      * main~^1: the rope of the mainsail
+    mainsheet^2: a club newsletter
+    """
+  expect expand(glossary, only: :entries) == """
+    light¹
+      a lamp
+      See also: port side light
+
+    mainsheet¹
+      the rope of the mainsail
+      Phrase of: sheet
+
+    mainsheet²
+      a club newsletter
+
+    port¹ [nautical]
+      the left side
+
+    port²
+      a sweet wine
+
+    port side light
+      a red lamp
+      Phrase of: side
+
+    port tack
+      with the wind on the left
+      Phrase of: tack
+
+    sheet
+      a rope
+      Phrases: mainsheet¹
+
+    side
+      a flank
+      Phrases: port side light
+
+    tack
+      a course
+      Phrases: port tack
+
+    """
+}
+
+test "phrases that are homographs are each named, with their own numbers" {
+  expect pointers(["bow: x", "port", "  * ~ bow^10: x", "  * ~ bow^2: x"])
+    == ["bow: port bow²; port bow¹⁰"]
 }
 
 test "a phrase that's written under one homograph isn't named under another" {
@@ -265,9 +319,9 @@ test "a phrase that's written under one homograph isn't named under another" {
     == ["line: bow line"]
 }
 
-test "a phrase of one word is named under its homographs, but never under itself" {
-  expect pointers(["sheet", "  * main~^1: x", "main", "  * ~sheet^2: x", "mainsheet^3: x"])
-    == ["mainsheet¹: mainsheet²", "mainsheet²: mainsheet¹", "mainsheet³: mainsheet¹; mainsheet²"]
+test "a phrase of one word isn't named under its homographs, or under itself" {
+  expect pointers(["sheet", "  * main~^1: x", "main", "  * ~sheet^2: x", "mainsheet^3: x"]) == []
+  expect pointers(["sheet", "  * main~^1: x"]) == []
 }
 
 test "a headword names a phrase of its derived form" {
