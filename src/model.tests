@@ -389,6 +389,8 @@ fn Row.has_word(self, word: Str) -> Bool {
 
 fn Model.see_also(self, head: Row, sorted: [Row]) -> Text {
   word = head.spelling()
+  if sorted.any(row => row.entry != head.entry and row.spelling() == word) { return "" }
+
   names = sorted
     .filter(row => row.is_phrase() and row.entry != head.entry)
     .filter(row => row.has_word(word) and @rows[row.word].spelling() != word)

@@ -56,6 +56,13 @@ pub fn WordIndex.phrases_for(self, name: Name) -> List<Name> {
       }
   }
 
+  // Nor is a reader sent to a phrase whose word could be another entry.
+  claim every entry in @entries {
+    if entry.name.spelling == name.spelling and not result.is_empty() {
+      every other in @entries { other.name.spelling != name.spelling or other.name == entry.name }
+    }
+  }
+
   prove every entry in @entries {
     if has_word(entry.name.spelling, name.spelling) {
       stands_in(name.spelling.char_list(), entry.name.spelling.char_list())
