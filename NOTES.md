@@ -1,15 +1,13 @@
 # Notes
 
 ## Open questions
-- **Which homograph gets a "See also" line?** A phrase can't say which "bow" it has in it, so each
-  entry with that spelling names "port bow". But a phrase that's written under one of them is taken
-  to mean that one, so "bow line" under bow¹ isn't named under bow².
+None.
 
 ## Rules that must always hold
 1. A label applies to its own sense and those beneath it, and never to a neighbor. Only a derived
    form or a phrase can drop one.
 2. Every tilde expands to exactly the headword or stem in scope.
-3. Words that share a spelling keep separate entries.
+3. Words that share a spelling keep separate entries and separate references.
 4. A reference leads to the very sense that it names. If it could mean two words, or none, I'm told.
 5. Every translation that I marked leads back to its own headword and sense, and to no other.
 6. If my glossary has a mistake, I'm told its line, and get no half-right dictionary.
@@ -65,7 +63,6 @@
   or comma. Other dashes don't.
 - A headword of several words isn't one of its phrase's words, so "lee shore track", written under
   "lee shore", is named under "lee" and "shore".
-- A phrase of one word is named under its own homographs.
 - A translation that one sense marks twice is listed once. With no translations, the reverse list
   and its heading are left out.
 - Runs of spaces and tabs become one space. Other control characters, and Unicode's line and

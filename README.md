@@ -131,7 +131,12 @@ light [nautical]
   word with no entry is passed over.
 - **The entry** may be a headword, a derived form or another phrase, and the word has to be its
   whole spelling. So "lights", "Light" and "light's" don't count for "light", and "lee shore" never
-  gets the line. If homographs share the spelling, each gets it.
+  gets the line.
+- **An entry that shares its spelling with another gets no line,** since nothing says which of them
+  a phrase means. So neither port¹ nor port² names "port tack", and mainsheet² doesn't name
+  mainsheet¹. Write a reference such as `<port tack>` where you want one. A numbered entry whose
+  spelling isn't shared keeps its line, and a phrase that's a homograph is still named under its
+  other words.
 - **The line** names each phrase once, in the dictionary's order. It never names the entry itself, a
   headword or a derived form.
 
@@ -171,9 +176,10 @@ running out of memory.
   `*` line it names the owner's word, and in a phrase's sense it's refused. Any other reference has
   the name that was written. A reference resolves exactly when one entry fits its name and that
   entry has the sense, and it resolves to that entry.
-- **See also.** An entry's list has just the other phrases that have its spelling as a word and
-  weren't written under that spelling, once each and in the entries' order. So it never has the
-  entry itself, a phrase that it or its senses own, or one that lacks the word.
+- **See also.** An entry's list is empty if another entry shares its spelling. Otherwise it has just
+  the other phrases that have its spelling as a word and weren't written under that spelling, once
+  each and in the entries' order. So it never has the entry itself, a phrase that it or its senses
+  own, or one that lacks the word.
 - **The reverse list** links a translation to a sense exactly when that sense marks it.
 - **Mistakes.** If a mistake of notation is found, two entries can't be told apart or any reference
   doesn't resolve, no dictionary is printed and the exit code is 1, with or without `--only`.

@@ -6,7 +6,8 @@ import ./names { Name }
 // names, since a long phrase would then be copied once for each of its words.
 pub type WordIndex { entries: [Entry], by_word: Map<Text, List<Int>> }
   claim every word: Text {
-    listed(@by_word, word) == positions(word, @entries, @entries.size)
+    listed(@by_word, word)
+      == if is_shared(word, @entries) { [] } else { positions(word, @entries, @entries.size) }
   }
 
 pub fn WordIndex.new(entries: [Entry]) -> WordIndex {
@@ -19,7 +20,30 @@ pub fn WordIndex.new(entries: [Entry]) -> WordIndex {
     add_position(edit by_word, other_words(entry), at)
   }
 
+  remove_shared(edit by_word, entries)
   WordIndex { entries, by_word }
+}
+
+// Nothing says which homograph a phrase has in it, so a shared spelling leads to no phrase.
+fn remove_shared(edit by_word: Map<Text, List<Int>>, entries: [Entry]) {
+  claim every word: Text {
+    by_word.get(word) == if is_shared(word, entries) { none } else { (old by_word).get(word) }
+  }
+
+  var seen = Set<Text>()
+  for at, entry in entries {
+    invariant every word: Text {
+      by_word.get(word)
+        == if is_shared(word, entries[..at]) { none } else { (old by_word).get(word) }
+    }
+
+    invariant every word: Text {
+      if by_word.has(word) { seen.has(word) == has_spelling(entries[..at], word) }
+    }
+
+    spelling = entry.name.spelling
+    if by_word.has(spelling) and not seen.add(spelling) { _ = by_word.swap_remove(spelling) }
+  }
 }
 
 fn add_position(edit by_word: Map<Text, List<Int>>, words: Set<Text>, at: Int) {
@@ -41,11 +65,15 @@ fn add_position(edit by_word: Map<Text, List<Int>>, words: Set<Text>, at: Int) {
 // Returns the phrases that this entry's "See also" line names.
 pub fn WordIndex.phrases_for(self, name: Name) -> List<Name> {
   // It's just the other phrases that this word leads to, once each and in the entries' order.
-  claim result
-    == @entries
-      .filter(entry => leads_to(name.spelling, entry))
-      .map(entry => entry.name)
-      .filter(phrase => phrase != name)
+  claim if is_shared(name.spelling, @entries) {
+    result.is_empty()
+  } else {
+    result
+      == @entries
+        .filter(entry => leads_to(name.spelling, entry))
+        .map(entry => entry.name)
+        .filter(phrase => phrase != name)
+  }
 
   // A reader isn't sent to the entry itself, to a phrase of its own, or to one without its word.
   claim every phrase in result {
@@ -59,7 +87,9 @@ pub fn WordIndex.phrases_for(self, name: Name) -> List<Name> {
   // Nor is a reader sent to a phrase whose word could be another entry.
   claim every entry in @entries {
     if entry.name.spelling == name.spelling and not result.is_empty() {
-      every other in @entries { other.name.spelling != name.spelling or other.name == entry.name }
+      every other in @entries {
+        other.name.spelling != name.spelling or other.name == entry.name
+      }
     }
   }
 
@@ -75,7 +105,11 @@ pub fn WordIndex.phrases_for(self, name: Name) -> List<Name> {
 }
 
 fn WordIndex.phrases_with(self, word: Text) -> List<Name> {
-  claim result == @entries.filter(entry => leads_to(word, entry)).map(entry => entry.name)
+  claim if is_shared(word, @entries) {
+    result.is_empty()
+  } else {
+    result == @entries.filter(entry => leads_to(word, entry)).map(entry => entry.name)
+  }
 
   proof positions_pick_phrases(word, @entries, @entries.size)
   found = @by_word.get(word) else return []
@@ -112,6 +146,16 @@ fn text_of(chars: [Char]) -> Text {
 }
 
 // The rest is only for the claims.
+
+spec fn is_shared(word: Text, entries: [Entry]) -> Bool {
+  any at, entry in entries {
+    entry.name.spelling == word and has_spelling(entries[..at], word)
+  }
+}
+
+spec fn has_spelling(entries: [Entry], word: Text) -> Bool {
+  any entry in entries { entry.name.spelling == word }
+}
 
 spec fn leads_to(word: Text, phrase: Entry) -> Bool {
   phrase.owner is some(owner)
