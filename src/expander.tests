@@ -411,6 +411,31 @@ test "ragged indents and other comments are fine, so long as they don't mislead"
     """
 }
 
+test "a colon between two digits can't end a spelling" {
+  expect problems("purchase: a tackle\n{each("  * 2:1 ~", "  + 2:1 ~", "2:1 purchase")}: \{palan}")
+    == [`2: write \: to keep this colon in the word, or put a space after it to end the word`]
+}
+
+test "a colon between digits is fine if it's escaped, follows a homograph number or ends nothing" {
+  glossary = """
+    2\\:1 purchase [3:1]: a tackle that gives 2:1: \{palan}
+    fathom^1:6 feet; see <2:1 purchase>
+    """
+  expect expand(glossary) == """
+    2:1 purchase [3:1]
+      a tackle that gives 2:1: palan
+
+    fathom¹
+      6 feet; see 2:1 purchase
+        → 2:1 purchase [3:1]: a tackle that gives 2:1: palan
+
+    Reverse word list
+    -----------------
+    palan → 2:1 purchase [3:1]
+
+    """
+}
+
 const example: [u8] = embed "../examples/boating.txt"
 
 table Damage      | byte: u8 {
