@@ -225,6 +225,52 @@ test "a line that begins with # is a comment, unless it could be a headword" (
   }
 }
 
+// These go on either side of a colon. D is a generated character, and `touches` says whether it's
+// typed right beside that colon.
+table SpellingEnd | written: Str | touches: Bool {
+  typed           | "D"          | true
+  escaped         | `\D`         | true
+  after_words     | "a 1D"       | true
+  after_caret     | `a\^D`       | true
+  before_letter   | "Da"         | false
+  before_space    | "D "         | false
+  before_label    | "D[1:1]"     | false
+  homograph       | "D^1"        | false
+  tilde           | "D~"         | false
+}
+
+table DefinitionStart | written: Str | touches: Bool {
+  typed               | "D"          | true
+  escaped             | `\D`         | false
+  after_letter        | "aD"         | false
+  after_space         | "\u{a0}D"    | false
+  translation         | `{D}`        | false
+  tilde               | "~D"         | false
+}
+
+test "a colon ends a spelling, unless it's typed between two of the digits 0 to 9" (
+  picks: [u8; 2],
+  end: SpellingEnd,
+) {
+  chars = "0123456789a/;٣２½".char_list()
+  last = chars[Int(picks[0]) % chars.size]
+  first = chars[Int(picks[1]) % chars.size]
+  start = each(DefinitionStart.all)
+  mark = each("", "  + ", "  * ")
+  if mark == "" and end is :tilde { return }  // A headword can't have one.
+
+  before = "7: x\n{mark}z{end.written.replace("D", "{last}")}"
+  after = "{start.written.replace("D", "{first}")} b: \{3:1}"
+  parted = expander.expand("{before}: {after}")
+  if end.touches and start.touches and last is '0'..='9' and first is '0'..='9' {
+    expect reported("{before}:{after}")
+      == [`2: write \: to keep this colon in the word, or put a space after it to end the word`]
+    expect expander.expand("{before}\\:{after}").ends_with("{last}:{first} b\n")
+  } else {
+    expect expander.expand("{before}:{after}") == parted
+  }
+}
+
 // A comma is only a mark in a label.
 fn typed(spelling: Str) -> Text { escape(spelling).replace(`\,`, ",") }
 
