@@ -54,6 +54,8 @@ None.
   above, is refused as a slip. After a phrase or its senses, so is a number that could follow the
   last line outside any phrase, even if that's a derived form's and the phrase is the headword's.
   Other headwords may begin with a number.
+- A colon between digits is refused even if the first is escaped, as in `\2:1 purchase`. It isn't if
+  the second is, as in `2:\1`, or if either comes from a tilde.
 - No space is needed after a `+` or a `*`.
 - An unindented `#` before a letter or a decimal digit of any script is a faulty headword. It ends
   the entry above, and the indented lines beneath it add no mistakes. `#½` begins a comment.

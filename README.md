@@ -58,6 +58,11 @@ Each other line is one of these, and can be of any length:
 | `+ ~ion [labels]: definition` | A derived form, also indented. It becomes an entry of its own, and needs no definition. The senses that follow it are its own, and start again at 1. |
 | `* ~ home [labels]: definition` | A phrase or a compound, also indented. It becomes an entry of its own, and needs a definition or senses. See [Phrases](#phrases). |
 
+The colon that ends a spelling can't have a digit, 0 to 9, typed right before it and right after it.
+Write `2\:1 purchase` to keep it in the word, or `420: 2 crew` to end the word there. A colon after
+a homograph number, as in `fathom^1:6 feet`, needs neither, and nor does one in a definition or a
+reference.
+
 A sense that follows a derived form, and isn't a phrase's, has to be indented more than that form's
 `+`, so a headword's own senses go above its derived forms. A derived form always belongs to the
 headword, so its `+` may not be indented more than the headword's sense 1, or than an earlier `+` or

@@ -17,6 +17,7 @@ pub type Mistake =
   | misplaced_drop
   | not_inherited(label: Text)
   | missing_colon
+  | colon_between_digits
   | no_headword_yet
   | bare_hash
   | not_a_sense
@@ -57,6 +58,8 @@ pub fn Mistake.message(self) -> Text {
     :misplaced_drop => `only a + or * line can drop a label (write \- for a plain hyphen)`
     :not_inherited(label) => "\"{label}\" isn't inherited here, so it can't be dropped"
     :missing_colon => "expected a colon between the headword's labels and its definition"
+    :colon_between_digits =>
+      `write \: to keep this colon in the word, or put a space after it to end the word`
     :no_headword_yet => "this line is indented, but there's no headword above it"
     :bare_hash => `write "# " to begin a comment, or \# to begin a headword`
     :not_a_sense => "an indented line begins with a sense number, such as 2 or 2.1, or with + or *"

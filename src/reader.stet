@@ -265,7 +265,7 @@ fn read_main(line: Line, above: [Line]) -> Draft {
   if lacks_indent(line, above) { fail Mistake.unindented_sense }
 
   symbols = line.symbols(0)
-  (written, rest) = split_before(symbols, ['[', ':'])
+  (written, rest) = split_spelling(symbols)
   (name, headword) = read_name(written)
   head = read_head(line.number, name, headword.expand(rest))
   if not head.dropped.is_empty() { fail Mistake.misplaced_drop }
@@ -279,7 +279,7 @@ fn Draft.read_derived_form(edit self, line: Line) -> Draft {
   claim @word() == (old self).word() and identical(@entry.outline, old @entry.outline)
 
   symbols = line.symbols("+".size)
-  (written, rest) = split_before(symbols, ['[', ':'])
+  (written, rest) = split_spelling(symbols)
   (name, headword) = read_form_name(@headword, written)
   head = read_head(line.number, name, headword.expand(rest))
   spec first = head
@@ -311,11 +311,26 @@ fn Draft.read_phrase(edit self, line: Line, number: [Int]) -> Draft {
   claim if succeeds { begins_phrase(old self, self, number, result, line) }
 
   symbols = line.symbols("*".size)
-  (written, rest) = split_before(symbols, ['[', ':'])
+  (written, rest) = split_spelling(symbols)
   if written.has(:typed('|')) { fail Mistake.bar_in_phrase }
   (name, _) = read_name(@headword.expand(written))
   head = read_head(line.number, @entry.name, @headword.expand(rest))
   Draft { entry: @entry.add_phrase(number, name, head), headword: @headword }
+}
+
+// Splits a headword's, a form's or a phrase's line before its labels or its definition.
+fn split_spelling(symbols: [Symbol]) -> ([Symbol], [Symbol]) {
+  (written, rest) = split_before(symbols, ['[', ':'])
+  if cuts_number(written, rest) { fail Mistake.colon_between_digits }
+  (written, rest)
+}
+
+// The colon in `2:1 purchase` may be meant as part of the word, but not the one in `fathom^1:6`.
+// `\2:1` counts too, since its backslash only says that the line isn't a sense.
+fn cuts_number(written: [Symbol], rest: [Symbol]) -> Bool {
+  written.last() is some(:typed('0'..='9') | :literal('0'..='9'))
+    and rest is [:typed(':'), :typed('0'..='9'), ..]
+    and not written.has(:typed('^'))
 }
 
 fn read_name(written: [Symbol]) -> (Name, Headword) {
