@@ -436,6 +436,22 @@ test "a colon between digits is fine if it's escaped, follows a homograph number
     """
 }
 
+test "a comment can't follow anything on its line" {
+  message = `give a comment its own line (or write \# for the plain character)`
+  expect problems(`sail: {voile} # was {toile}`) == ["1: {message}"]
+  expect problems("keel: a fin\nsail # todo\n  1 a ~\n") == ["2: {message}"]
+}
+
+test "a # is wording if it touches a word or is escaped, and a reference's may stand alone" {
+  expect expand("jib #todo\n  1 a #3 ~, marked \\# in C# ## x\n  2 see < # 1>") == """
+    jib #todo
+      1 a #3 jib #todo, marked # in C# ## x
+      2 see jib #todo (sense 1)
+        → jib #todo (sense 1): a #3 jib #todo, marked # in C# ## x
+
+    """
+}
+
 const example: [u8] = embed "../examples/boating.txt"
 
 table Damage      | byte: u8 {
