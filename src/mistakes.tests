@@ -225,6 +225,57 @@ test "a line that begins with # is a comment, unless it could be a headword" (
   }
 }
 
+// Each has an @ where a # and its two neighbors go.
+const hash_places: List<Text> = [
+  "b@c: x",
+  "b@\n  1 x",
+  "b [c@d]: x",
+  "b:@x",
+  "b: x@",
+  `b: {c@d}`,
+  `b: \<c@d\>`,
+  "b: x@<a>",
+  "b: <a>@<a>",
+  "b: <a # 1>@",
+  "  2 x@",
+  "  2 [b@c] x",
+  "  2 ~@~",
+  "  +@b",
+  "  + ~s@",
+  "  + ~s: x@y",
+  "  *@b: x",
+  "  * ~ b: x@",
+]
+
+table Neighbor     | written: Str    | is_space: Bool {
+  nothing          | ""              | false
+  space            | " "             | true
+  tab              | "\t"            | true
+  no_break         | "\u{a0}"        | true
+  wide             | " \u{3000}"     | true
+  hidden           | "\u{ad} \u{ad}" | true
+  escaped_space    | `\ `            | false
+  escaped_no_break | "\\\u{a0}"      | false
+  digit            | "3"             | false
+}
+
+test "a # outside a reference is a plain character, unless it stands alone" (
+  page: Page,
+  before: Neighbor,
+  after: Neighbor,
+) {
+  place = each(hash_places)
+  input = page.text(["a", "  1 x", place.replace("@", "{before.written}@{after.written}")])
+  escaped = expander.expand(input.replace("@", `\#`))
+  ends_line = after is :nothing and "{place}\n".contains("@\n")
+  if before.is_space and (after.is_space or ends_line) {
+    message = `give a comment its own line (or write \# for the plain character)`
+    expect reported(input.replace("@", "#")) == ["{page.line_number(2)}: {message}"]
+  } else {
+    expect expander.expand(input.replace("@", "#")) == escaped
+  }
+}
+
 // These go on either side of a colon. D is a generated character, and `touches` says whether it's
 // typed right beside that colon.
 table SpellingEnd | written: Str | touches: Bool {

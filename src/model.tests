@@ -270,7 +270,8 @@ pub fn Model.caret(self, row: Row) -> Text { @homograph(row).map(n => "^{n}") el
 fn Model.target(self, pick: u8) -> Row { @rows[Int(pick) % @rows.size] }
 
 fn Model.reference(self, row: Row, target: Row, style: Style) -> Text {
-  sense = if target.number.is_empty() { "" } else { " #{target.dotted()}" }
+  hash = if style is :spaced { " #\t" } else { " #" }
+  sense = if target.number.is_empty() { "" } else { "{hash}{target.dotted()}" }
   is_implied = target.entry == row.word and (row.is_phrase() or not row.is_in_phrase())
   if style is :shortest and is_implied and sense != "" { return "<{sense}>" }
 
