@@ -46,6 +46,11 @@ A glossary is UTF-8 text. Blank lines are passed over, and so are comments, whic
 But an unindented `#` with a letter or a digit right after it is a mistake: write `# note` for a
 comment, or `\#1 genoa` for a headword.
 
+A comment needs a line of its own. Later in a line, and outside `<…>`, a `#` is a mistake if it has
+a space of any kind before it, and a space or the line's end after it. Write `\#` to print it. Any
+other is wording, as in `a #3 jib`. So a note such as `sail #todo` or `sail ## todo` can't be told
+from wording, and is printed with no warning.
+
 A headword that's commented out alone, as `# genoa`, can't be told from a comment. The lines beneath
 it then join the entry above, with no warning if they fit there, so comment them out too.
 

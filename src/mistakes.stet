@@ -20,6 +20,7 @@ pub type Mistake =
   | colon_between_digits
   | no_headword_yet
   | bare_hash
+  | late_comment
   | not_a_sense
   | unindented_sense
   | unindented_phrase
@@ -62,6 +63,7 @@ pub fn Mistake.message(self) -> Text {
       `write \: to keep this colon in the word, or put a space after it to end the word`
     :no_headword_yet => "this line is indented, but there's no headword above it"
     :bare_hash => `write "# " to begin a comment, or \# to begin a headword`
+    :late_comment => `give a comment its own line (or write \# for the plain character)`
     :not_a_sense => "an indented line begins with a sense number, such as 2 or 2.1, or with + or *"
     :unindented_sense => `indent a sense or a derived form (or begin with \ if it's a headword)`
     :unindented_phrase => `indent a phrase (or begin with \* if it's a headword)`

@@ -163,7 +163,28 @@ fn Line.sense_number(self) -> SenseNumber {
 fn Line.symbols(self, skipped: Int) -> List<Symbol> {
   (indent, content) = unicode.split_prefix_where(@text, c => c.is_space())
   if has_control(indent) { fail Mistake.control_character }
-  scan(content[skipped..])
+  symbols = scan(content[skipped..])
+  if has_late_comment(symbols) { fail Mistake.late_comment }
+  symbols
+}
+
+// A `#` that stands alone looks like the start of a comment, unless it's in a reference.
+fn has_late_comment(symbols: [Symbol]) -> Bool {
+  var is_in_reference = false
+  for at, symbol in symbols {
+    match symbol {
+      :typed('<') => is_in_reference = true
+      :typed('>') => is_in_reference = false
+      :typed('#') if not is_in_reference and stands_alone(symbols, at) => return true
+      else => {}
+    }
+  }
+
+  false
+}
+
+fn stands_alone(symbols: [Symbol], at: Int) -> Bool {
+  at > 0 and symbols[at - 1].is_space() and (at == symbols.size - 1 or symbols[at + 1].is_space())
 }
 
 // Reads a headword's line and the indented lines beneath it. Returns its entry, and then one for
