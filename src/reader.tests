@@ -85,7 +85,27 @@ test "the line above says which sense is next, even if its entry has a mistake" 
   expect problems("bow\n  1 ]\n2 rower: x") == [(2, :stray_mark(']')), (3, :unindented_sense)]
   expect problems("aft\n1 back: x") == [(1, :undefined), (2, :unindented_sense)]
   expect problems("1 design: a class\n420 dinghy: a boat\n421 yawl: a boat") == []
-  expect problems("row\n  1 to ~\n  + ~er\n2 stroke: an engine") == []
+}
+
+test "the headword's next sense number is a slip, whatever forms and phrases come between" {
+  expect problems("port\n  1 a gate\n  + ~er\n2 a harbor: \{port}") == [(4, :unindented_sense)]
+  expect problems("row\n  1 to ~\n  + ~er\n2 stroke: an engine") == [(4, :unindented_sense)]
+  expect problems("a: x\n  + b\n    1 x\n1 y: x") == [(4, :unindented_sense)]
+
+  glossary = "a\n  1 x\n  2 x\n    * b\n      1 x\n  + c\n    1 x\n  + d\n  * e: x"
+  expect problems("{glossary}\n{each("2.1", "3")} y: x") == [(10, :unindented_sense)]
+  expect problems("{glossary}\n{each("1.1", "2", "4")} y: x") == []
+}
+
+test "a colon or a label ends an unindented number, as a space does" {
+  line = each(`2: a harbor {port}`, "2.: a harbor", "1.1[old]: a harbor", "2[old] a harbor")
+  expect problems("port\n  1 a gate\n{line}") == [(3, :unindented_sense)]
+}
+
+test "a number that isn't next, or is escaped or part of a word, is still a headword" {
+  line = each("420: a dinghy\n\\1: a pennant", `2\:1 purchase: x`, `2\[: x`, "2^1: x", "2nd: x")
+  expect problems("port\n  1 a gate\n  + ~er\n{line}") == []
+  expect problems("1: a pennant") == []
 }
 
 test "the largest sense number is only a mistake, even above an unindented number" {
