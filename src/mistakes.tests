@@ -2,7 +2,8 @@
 // nothing else to be.
 import unicode
 import ./expander
-import ./model { Model, Plan, escape }
+import ./model { Model, Plan, Row, escape }
+import ./reader
 
 // Lines that are passed over still count, so they go between the others.
 table Padding      | lines: Str {
@@ -130,6 +131,38 @@ test "a lost indent, a wrong number or a lost definition is reported on its line
     rest = each("[a]", "[a]:", ": ")
     expect reported(page.text(replaced(lines, at, "{row.indent}{row.dotted()} {rest}")))
       == ["{number}: there's no definition here, and no sense beneath it"]
+  }
+}
+
+// The numbers that the next sense of a row's entry could have.
+fn next_numbers(row: Row) -> List<Text> {
+  var numbers = List<Text>(), above = ""
+  for count in row.number + [0] {
+    numbers.push("{above}{count + 1}")
+    above += "{count}."
+  }
+
+  numbers
+}
+
+fn numbers_after(rows: [Row]) -> List<Text> { next_numbers(rows[rows.size - 1]) }
+
+test "an unindented number is a headword, unless it could be a sense that comes next" (
+  plan: Plan,
+  page: Page,
+) {
+  model = plan.model()
+  main = model.rows.find_last_where(row => row.above is none) else panic("there's a headword")
+  refused = numbers_after(model.rows)
+    + numbers_after(model.rows.filter(row => not row.is_in_phrase()))
+    + numbers_after(model.rows.filter(row => row.entry == main))
+  lines = lines_of(model)
+  slip = Problem { line: page.line_number(lines.size), mistake: :unindented_sense }
+  for number in Set.of(model.rows.flat_map(row => next_numbers(row))) {
+    for rest in [" y: x", "\u{a0}y: x", ": x", ".:x", "[y]: x"] {
+      problems = reader.read(page.text(lines + [number + rest])).problems
+      expect problems == if refused.has(number) { [slip].list() } else { [] }
+    }
   }
 }
 
