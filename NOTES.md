@@ -50,10 +50,11 @@ None.
 - A label in the middle of a definition is refused, since it's not clear what it would cover.
 - A sense needs a definition, a sense beneath it or a phrase. Its number may end with a period. A
   colon can't touch the number, so `2: a harbor` is refused.
-- An unindented line that begins with `+` or `*`, or with a sense number that could follow the line
-  above, is refused as a slip. After a phrase or its senses, so is a number that could follow the
-  last line outside any phrase, even if that's a derived form's and the phrase is the headword's.
-  Other headwords may begin with a number.
+- An unindented line that begins with `+` or `*` is refused as a slip. So is one that begins with a
+  sense number that could follow the line above, or the last line outside any phrase, or could be
+  the next of the headword's own senses, which is 1 if it has none. A space, a colon or a `[` ends
+  that number, so after sense 1, `2:1 purchase` is reported as this slip. Other headwords may begin
+  with a number.
 - A colon between digits is refused even if the first is escaped, as in `\2:1 purchase`. It isn't if
   the second is, as in `2:\1`, or if either comes from a tilde.
 - No space is needed after a `+` or a `*`.

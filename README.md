@@ -63,6 +63,10 @@ Each other line is one of these, and can be of any length:
 | `+ ~ion [labels]: definition` | A derived form, also indented. It becomes an entry of its own, and needs no definition. The senses that follow it are its own, and start again at 1. |
 | `* ~ home [labels]: definition` | A phrase or a compound, also indented. It becomes an entry of its own, and needs a definition or senses. See [Phrases](#phrases). |
 
+A headword may begin with a number, as `420: a dinghy` does. But if a sense with that number could
+come next, or would be the next of the headword's own, it's taken for a lost indent and refused. A
+colon or a `[` ends the number as a space does. Write `\1: a pennant` if it's a headword.
+
 The colon that ends a spelling can't have a digit, 0 to 9, typed right before it and right after it.
 Write `2\:1 purchase` to keep it in the word, or `420: 2 crew` to end the word there. A colon after
 a homograph number, as in `fathom^1:6 feet`, needs neither, and nor does one in a definition or a

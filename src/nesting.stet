@@ -88,6 +88,14 @@ fn latest_outside_phrases(lines: [Line]) -> SenseNumber {
   latest
 }
 
+// Returns the number of the last headword's own last sense, which is above all its derived forms.
+fn latest_of_headword(lines: [Line]) -> SenseNumber? {
+  start = try lines.find_last_where(line => not line.is_indented())
+  beneath = lines[start + 1..]
+  end = beneath.find_where(line => line.is_derived_form()) else beneath.size
+  latest_outside_phrases(beneath[..end])
+}
+
 fn Nesting.find_owner(self, lines: [Line], at: Int) -> Int {
   proved require is_block(lines, @start, at + 1) and is_word(@word, lines, @start, at)
   proved require are_owners(@owners, lines, @start, at)

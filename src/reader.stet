@@ -271,9 +271,12 @@ fn Line.problem(self, take mistake: Mistake) -> Problem { Problem { line: @numbe
 // by the lines above and not by their entries, which are missing if they have a mistake.
 fn lacks_indent(line: Line, above: [Line]) -> Bool {
   if line.is_derived_form() { return true }
-  number = read_number(line.first_word()) else return false
+  (written, _) = unicode.split_prefix_where(line.first_word(), char => char is not ':' | '[')
+  number = read_number(written) else return false
   previous = above.last() else return false
-  is_next(number, previous.sense_number()) or is_next(number, latest_outside_phrases(above))
+  is_next(number, previous.sense_number())
+    or is_next(number, latest_outside_phrases(above))
+    or (latest_of_headword(above) is some(latest) and is_next(number, latest))
 }
 
 // Reads `headword^2 [labels]: definition`, where only the headword is required.
