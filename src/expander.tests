@@ -452,6 +452,71 @@ test "a # is wording if it touches a word or is escaped, and a reference's may s
     """
 }
 
+test "a space just inside a bracket keeps two words apart, in a quote too" {
+  glossary = """
+    bow: la \{proue }du navire (\{ étrave }); see< stern >too
+    stern: l'\{ arrière }, \{poupe }\{tableau}x
+    """
+  expect expand(glossary) == """
+    bow
+      la proue du navire (étrave); see stern too
+        → stern: l'arrière, poupe tableaux
+
+    stern
+      l'arrière, poupe tableaux
+
+    Reverse word list
+    -----------------
+    arrière → stern
+    étrave → bow
+    poupe → stern
+    proue → bow
+    tableau → stern
+
+    """
+}
+
+test "wording that only looks like a cut number, a comment or a lost indent is kept" {
+  glossary = """
+    2\\:1 purchase: a tackle that gives 2:1: \{palan}
+    fathom^1:6 feet
+    jib
+      1 a #3 ~, marked \\# on its bag
+      2 see <jib # 1> and <2:1 purchase>
+      + ~ber
+    420: a dinghy
+    \\1: a numeral pennant
+    """
+  expect expand(glossary) == """
+    1
+      a numeral pennant
+
+    2:1 purchase
+      a tackle that gives 2:1: palan
+
+    420
+      a dinghy
+
+    fathom¹
+      6 feet
+
+    jib
+      1 a #3 jib, marked # on its bag
+      2 see jib (sense 1) and 2:1 purchase
+        → jib (sense 1): a #3 jib, marked # on its bag
+        → 2:1 purchase: a tackle that gives 2:1: palan
+      Derived forms: jibber
+
+    jibber
+      Derived from: jib
+
+    Reverse word list
+    -----------------
+    palan → 2:1 purchase
+
+    """
+}
+
 const example: [u8] = embed "../examples/boating.txt"
 
 table Damage      | byte: u8 {
