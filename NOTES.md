@@ -33,6 +33,8 @@ None.
 - A derived form that has no bar, and doesn't end in a tilde, is all stem.
 - In a headword, a label, a translation or a reference, any run of spaces of any kind is one plain
   space. A definition's other words keep their no-break spaces.
+- `{a }{ b}` prints one space, and not two. A space just inside a bracket is printed beside a letter
+  or a decimal digit of any script, even an escaped one, but not beside `½`, `²` or a joiner.
 - An escaped space is kept as it is. It counts in a spelling.
 - Byte order marks, soft hyphens, zero-width spaces, word joiners and marks of direction are dropped
   wherever they are, even in a definition. Other invisible characters are kept and count in a

@@ -92,6 +92,12 @@ one column.
 | `<stern>`, `<bow^1 #2.1>`, `<#2>` | A reference to an entry, to a sense of one, or to a sense of this entry. It needs the homograph number if the spelling is shared. |
 | `\` | The next character is ordinary, as in `\~`, `\[` and `\\`. |
 
+Spaces just inside `{…}` or `<…>` are never part of the translation or the reference's name, unless
+they're escaped. They print as one space if that bracket touches a letter, an accent, a digit, or
+another translation or reference, once tildes are expanded. Otherwise they're dropped. So
+`la {proue }du navire` is "la proue du navire", `({ étrave })` is "(étrave)", and `{tableau}x` is
+"tableaux".
+
 ### Phrases
 ```text
 sheet [nautical]

@@ -1,8 +1,11 @@
 // The text of a sense, and what's marked in it.
+import unicode
 import ./mistakes { Mistake }
 import ./names { Name, split_homograph }
 import ./outlines { SenseNumber, dotted, read_number }
-import ./symbols { Symbol, enclosed, past, plain_text, split_before, term, trim, up_to }
+import ./symbols {
+  Symbol, enclosed, is_combining, past, plain_text, split_before, term, trim, up_to,
+}
 
 pub type Part = words(Text) | translation(Text) | reference(Reference)
 
@@ -44,6 +47,7 @@ pub fn read_definition(symbols: [Symbol], implied: Name?) -> List<Part> {
 
     (part, after) = read_part(rest, implied)
     parts.push(part)
+    if needs_space(rest[..rest.size - after.size], after) { parts.push(:words(" ")) }
     rest = after
   }
 
@@ -90,6 +94,25 @@ fn read_part(symbols: [Symbol], implied: Name?) -> (Part, [Symbol]) {
   } else {
     (words, after) = split_before(symbols, ['<', '{'])
     (:words(plain_text(words)), after)
+  }
+}
+
+// A space just inside a bracket is no part of what's marked, but may be all that parts two words.
+fn needs_space(before: [Symbol], after: [Symbol]) -> Bool {
+  last = before.last() else return false
+  first = after.first() else return false
+  has_space = (last is :typed('}' | '>') and before[before.size - 2].is_space())
+    or (first is :typed('{' | '<') and after.get(1) is some(second) and second.is_space())
+  has_space and is_in_word(last) and is_in_word(first)
+}
+
+// A translation or a reference counts as a word, whatever it begins or ends with.
+fn is_in_word(symbol: Symbol) -> Bool {
+  match symbol {
+    :typed('{' | '}' | '<' | '>') => true
+    :typed(char) | :literal(char) =>
+      unicode.is_letter(char) or unicode.is_digit(char) or is_combining(char)
+    :tilde | :double_tilde => false
   }
 }
 

@@ -65,7 +65,7 @@ test "spaces inside a bracket print as one just where words would meet" (pieces:
     == "a.\n  {words}\n\nb\n  a.\n    → a.: {words}\n\nz\n  1\n    1.1 x\n"
 
   listed =
-    [Marked.translation, :escaped_spaces].filter(it => pieces.any(piece => piece.marked == it))
+    [Marked.escaped_spaces, :translation].filter(it => pieces.any(piece => piece.marked == it))
   expect expand(glossary, only: :reverse) == listed.map(it => "{it.printed} → a.\n").join("")
 }
 

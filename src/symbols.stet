@@ -50,6 +50,10 @@ pub fn is_control(char: Char) -> Bool {
   char != '\t' and unicode.category(char) is :control | :line_separator | :paragraph_separator
 }
 
+pub fn is_combining(char: Char) -> Bool {
+  unicode.category(char) is :nonspacing_mark | :spacing_mark
+}
+
 fn push_tilde(edit symbols: List<Symbol>) {
   match symbols.last() {
     some(:double_tilde) => fail Mistake.too_many_tildes

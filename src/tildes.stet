@@ -1,7 +1,7 @@
 // What a tilde stands for.
 import unicode
 import ./mistakes { Mistake }
-import ./symbols { Symbol, characters, past, spells, up_to }
+import ./symbols { Symbol, characters, is_combining, past, spells, up_to }
 
 // The word that's in scope. Without a bar, all of it is the stem.
 pub data Headword { stem: List<Char>, ending: List<Char> }
@@ -93,7 +93,5 @@ fn begins_ending(rest: [Symbol]) -> Bool {
 }
 
 fn is_joiner(symbol: Symbol) -> Bool { symbol is :typed('\u{200c}' | '\u{200d}') }
-
-fn is_combining(char: Char) -> Bool { unicode.category(char) is :nonspacing_mark | :spacing_mark }
 
 fn literals(chars: [Char]) -> List<Symbol> { chars.map(char => Symbol.literal(char)) }
