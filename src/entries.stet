@@ -65,6 +65,14 @@ pub fn Entry.add_phrase(edit self, number: [Int], take name: Name, take head: He
   claim succeeds == every label in head.dropped { @outline.covers(number, label) }
   claim if succeeds { @owns(number, result, head.dropped) }
 
+  // The phrase has the name that it was given, and only its first line so far.
+  claim if succeeds {
+    identical(result.name, old name)
+      and result.outline.senses.get([]) == (old head).sense
+      and result.phrases is none
+      and every other, _ in result.outline.senses { other.is_empty() }
+  }
+
   // It's listed last under its owner and nowhere else, and nothing else here changes.
   claim if succeeds {
     @phrases_of(number) == (old self).phrases_of(number) + [name]
