@@ -21,10 +21,16 @@ None.
 
 ## Other rules
 - Entries and translations are sorted letter by letter, ignoring case, accents, spaces and
-  punctuation, with œ as oe and æ as ae. No language's own alphabet is used. Homographs are in the
-  order of their numbers.
+  punctuation, with œ as oe and æ as ae. No language's own alphabet is used, so Hindi's vowel signs
+  are ignored too, and Hawaiian's ʻ comes after z. Homographs are in the order of their numbers.
 - Case and accents count in a spelling, so `<Bow>` doesn't find "bow". An accent typed as one
-  character or as two is the same.
+  character or as two is the same, but a straight and a curly apostrophe differ.
+- All that's before the labels or the colon is the spelling, as in `sail (n.)`, `+ ~or, ~er` and
+  `++ ~ly`, whose second `+` is kept.
+- A character that only looks like a mark, such as `～`, `∼` or `˜`, is a plain one.
+- Each line is read as it stands. So the rest of a wrapped line can become a sense or a headword,
+  two lines that run together are one, and what's beneath a sense, a form or a phrase that's
+  commented out joins the lines above.
 - A tilde is the stem only before an ending, which begins with an unescaped letter or accent, or
   with a derived form's bar. So `~\s` and `~(s)` have the whole headword. `~ʼs` has the stem, since
   that apostrophe, U+02BC, is a letter, unlike `'` and `’`.

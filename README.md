@@ -216,20 +216,23 @@ So for every rule above, these are only tested:
 - **Reading a number,** whether a sense's or a homograph's, on its own line or in a reference.
 - **Reading a spelling,** and which spellings are the same: dropping invisible characters, and
   treating all kinds of space, or the two ways to type an accent, as one.
-- **A definition's wording:** that its words are all kept, and stay in order.
+- **A definition's wording:** that its words are all kept and stay in order, and which spaces just
+  inside a bracket are printed.
 - **What's printed:** that every entry is there, in alphabetical order, with the senses, labels and
   quotes that were worked out for it, and its own "Derived from", "Derived forms", "Phrases",
   "Phrase of" and "See also" lines. So is which section `--only` prints.
 - **The two lists:** that "See also" and the reverse list are made from all the entries, that the
   reverse list prints each link, and that "See also" changes nothing else on the page.
 - **Finding mistakes:** that a valid glossary is accepted, and that each mistake of notation is
-  found. So are each mistake's line and message.
+  found, such as a lost indent, a colon between digits or a comment at the end of a line. So are
+  each mistake's line and message.
 
 The tests compare the whole output with a separate model's on generated glossaries, which have
 escapes, accents, Cyrillic, odd spaces, invisible characters, and tildes in labels, translations and
 references. They vary the indents, the comments, the shapes of derived forms and phrases, the
 dropped labels and the colons before definitions. They put mistakes in those glossaries and expect
 each on its own line, compare a glossary with and without one of its phrases, and try damaged input.
+Others generate what's beside a colon, a `#`, an unindented number or a bracket.
 Scripts run the built program on 100,000 entries, on 100,000 phrases, on 50,000 "See also" lines
 and on 50,000 mistakes.
 

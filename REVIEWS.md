@@ -1,4 +1,6 @@
 # Reviews
+The owner has settled all twelve numbered cases below. Cases 1, 3, 4, 6 and 8 have since been
+mended, and the others stay as they're described. README.md and NOTES.md have today's rules.
 
 ## 2027-01-07, at d7dee75
 **No bug found.**
