@@ -1,5 +1,5 @@
 // These tests run the real main on a simulated machine.
-import server/scenarios { CommandResult, run_command, start_command }
+import server/scenarios { CommandResult, run_command, start_command, write_file }
 
 const glossary = """
   navigat|e [nautical]: of a crew
@@ -43,6 +43,36 @@ test "the reverse word list follows the entries, and --only picks either" with s
       == CommandResult { stdout: "{entry}\nReverse word list\n-----------------\n{list}" }
     expect run_command("--only entries", input: input) == CommandResult { stdout: entry }
     expect run_command("--only reverse", input: input) == CommandResult { stdout: list }
+  })
+}
+
+test "a named file is read in place of standard input, with or without --only" with scenarios {
+  named = """
+    north: \{nord}
+    knot: le \{nœud}, or \{ nœud }
+    bow^10: \{nœud}
+    bow^2 [ropework]: \{nœud}
+    stay: \{étai}
+    sheet: \{écoute}
+    rudder: \{Safran}
+    salt: \{eau salée}
+
+    """
+  list = """
+    eau salée → salt
+    écoute → sheet
+    étai → stay
+    nœud → bow² [ropework]; bow¹⁰; knot
+    nord → north
+    Safran → rudder
+
+    """
+  input = "keel: \{quille}\n"
+  with_tool(() => {
+    write_file("g.txt", named)
+    expect run_command("g.txt --only reverse", input: input) == CommandResult { stdout: list }
+    expect run_command("good --only entries", input: input) == CommandResult { stdout: entries }
+    expect run_command("good", input: input) == CommandResult { stdout: entries }
   })
 }
 
