@@ -2,8 +2,6 @@
 // their positions among all that aren't blank or comments.
 part of reader
 
-const tab_width = 8
-
 type Role = form | sense | phrase(owner: Int) | phrase_sense
 
 // What's known from the lines so far.
@@ -120,15 +118,4 @@ fn Nesting.find_owner(self, lines: [Line], at: Int) -> Int {
   }
 
   owner
-}
-
-// The width of the indent, in columns.
-fn Line.indent(self) -> Int {
-  var columns = 0
-  for char in @text.chars {
-    if not char.is_space() { break }
-    columns += if char == '\t' { tab_width - columns % tab_width } else { 1 }
-  }
-
-  columns
 }

@@ -2,20 +2,18 @@
 part nesting, scope, scope_proofs
 
 import unicode
+import ./comments { comment_problems, content_lines, content_symbols }
 import ./definitions { read_definition }
+import ./encoding { encoding_problem, without_invisibles }
 import ./entries { Entry, Head }
+import ./lines { Line }
 import ./mistakes { Mistake, Problem }
 import ./names { Name, split_homograph }
 import ./outlines { Outline, Sense, SenseNumber, is_next, read_number }
-import ./symbols {
-  Symbol, enclosed, is_control, past, scan, split_before, term, trim, with_plain_spaces,
-  without_invisibles,
-}
+import ./symbols { Symbol, enclosed, past, split_before, term, trim, with_plain_spaces }
 import ./tildes { Headword, read_headword }
 
 pub data Reading { entries: List<Entry> = [], problems: List<Problem> = [] }
-
-data Line { number: Int, text: Str }
 
 // An entry that's being read, and the word that its tildes stand for.
 type Draft { entry: Entry, headword: Headword }
@@ -38,7 +36,7 @@ pub fn read(input: [u8]) -> Reading {
       )
   }
 
-  text = input.utf8() else return Reading { problems: encoding_problems(input) }
+  text = input.utf8() else return Reading { problems: [encoding_problem(input)] }
   visible = without_invisibles(text)
   all = visible.lines()
   var reading = read_lines(content_lines(all))
@@ -80,111 +78,8 @@ fn read_lines(lines: [Line]) -> Reading {
   reading
 }
 
-fn encoding_problems(input: [u8]) -> List<Problem> {
-  at = input.split('\n').list().find_where(line => line.utf8() is none)
-    else panic("text whose lines are all UTF-8 is UTF-8")
-  [Problem { line: at + 1, mistake: :not_utf8 }]
-}
-
-fn is_blank_or_comment(line: Str) -> Bool {
-  content = unicode.trim(line)
-  content == "" or (content.starts_with("#") and not has_bare_hash(line))
-}
-
-// A line such as `#1 genoa` could be meant as a headword or as a comment. It's read as a faulty
-// headword, so that the lines beneath it can't join the entry above.
-fn has_bare_hash(line: Str) -> Bool {
-  rest = line.strip_prefix("#") else return false
-  rest.chars.first() is some(char) and (unicode.is_letter(char) or unicode.is_digit(char))
-}
-
-// Even a comment can't have a control character. An editor may show a lone CR as the end of the
-// line, and then the entries after it would be lost unseen.
-fn comment_problems(all: [Str]) -> List<Problem> {
-  var problems = List<Problem>()
-  for at, line in all {
-    if is_blank_or_comment(line) and has_control(line) {
-      problems.push(Problem { line: at + 1, mistake: :control_character })
-    }
-  }
-
-  problems
-}
-
-fn has_control(text: Str) -> Bool { text.chars.any(char => is_control(char)) }
-
-fn content_lines(all: [Str]) -> List<Line> {
-  // Just the blank lines and comments are left out, and the others keep their numbers and order.
-  claim every line in result {
-    1 <= line.number <= all.size
-      and line.text == all[line.number - 1]
-      and not is_blank_or_comment(line.text)
-  }
-
-  claim every at, written in all {
-    is_blank_or_comment(written) or any line in result { line.number == at + 1 }
-  }
-
-  claim every at in 1..result.size { result[at - 1].number < result[at].number }
-
-  var lines = List<Line>()
-  for at, line in all {
-    if not is_blank_or_comment(line) { lines.push(Line { number: at + 1, text: line }) }
-  }
-
-  lines
-}
-
-fn Line.is_indented(self) -> Bool {
-  not unicode.split_prefix_where(@text, c => c.is_space()).0.is_empty()
-}
-
-fn Line.first_word(self) -> Str {
-  unicode.split_prefix_where(unicode.trim(@text), c => not c.is_space()).0
-}
-
 fn indented_count(lines: [Line]) -> Int {
   lines.find_where(line => not line.is_indented()) else lines.size
-}
-
-fn Line.first_char(self) -> Char? { @text.chars.first_where(char => not char.is_space()) }
-
-fn Line.is_derived_form(self) -> Bool { @first_char() == '+' }
-
-fn Line.is_phrase(self) -> Bool { @first_char() == '*' }
-
-// This is [] for any line but a sense's.
-fn Line.sense_number(self) -> SenseNumber {
-  if not @is_indented() or @is_derived_form() { return [] }
-  read_number(@first_word()) else []
-}
-
-// Returns what follows the indent and the first `skipped` bytes.
-fn Line.symbols(self, skipped: Int) -> List<Symbol> {
-  (indent, content) = unicode.split_prefix_where(@text, c => c.is_space())
-  if has_control(indent) { fail Mistake.control_character }
-  symbols = scan(content[skipped..])
-  if has_late_comment(symbols) { fail Mistake.late_comment }
-  symbols
-}
-
-// A `#` that stands alone looks like the start of a comment, unless it's in a reference.
-fn has_late_comment(symbols: [Symbol]) -> Bool {
-  var is_in_reference = false
-  for at, symbol in symbols {
-    match symbol {
-      :typed('<') => is_in_reference = true
-      :typed('>') => is_in_reference = false
-      :typed('#') if not is_in_reference and stands_alone(symbols, at) => return true
-      else => {}
-    }
-  }
-
-  false
-}
-
-fn stands_alone(symbols: [Symbol], at: Int) -> Bool {
-  at > 0 and symbols[at - 1].is_space() and (at == symbols.size - 1 or symbols[at + 1].is_space())
 }
 
 // Reads a headword's line and the indented lines beneath it. Returns its entry, and then one for
@@ -265,8 +160,6 @@ fn Block.read_indented(edit self, lines: [Line], start: Int, at: Int, role: Role
   }
 }
 
-fn Line.problem(self, take mistake: Mistake) -> Problem { Problem { line: @number, mistake } }
-
 // A headword may begin with a number, as "12 metre" does, but not with the next sense's. This goes
 // by the lines above and not by their entries, which are missing if they have a mistake.
 fn lacks_indent(line: Line, above: [Line]) -> Bool {
@@ -284,11 +177,10 @@ fn read_main(line: Line, above: [Line]) -> Draft {
   claim if succeeds { begins_headword(result, line) }
 
   if line.is_indented() { fail Mistake.no_headword_yet }
-  if has_bare_hash(line.text) { fail Mistake.bare_hash }
   if line.is_phrase() { fail Mistake.unindented_phrase }
   if lacks_indent(line, above) { fail Mistake.unindented_sense }
 
-  symbols = line.symbols(0)
+  symbols = content_symbols(line, 0)
   (written, rest) = split_spelling(symbols)
   (name, headword) = read_name(written)
   head = read_head(line.number, name, headword.expand(rest))
@@ -302,7 +194,7 @@ fn Draft.read_derived_form(edit self, line: Line) -> Draft {
   claim if succeeds { begins_form(old self, self, result, line) }
   claim @word() == (old self).word() and identical(@entry.outline, old @entry.outline)
 
-  symbols = line.symbols("+".size)
+  symbols = content_symbols(line, "+".size)
   (written, rest) = split_spelling(symbols)
   (name, headword) = read_form_name(@headword, written)
   head = read_head(line.number, name, headword.expand(rest))
@@ -334,7 +226,7 @@ fn read_form_name(main: Headword, written: [Symbol]) -> (Name, Headword) {
 fn Draft.read_phrase(edit self, line: Line, number: [Int]) -> Draft {
   claim if succeeds { begins_phrase(old self, self, number, result, line) }
 
-  symbols = line.symbols("*".size)
+  symbols = content_symbols(line, "*".size)
   (written, rest) = split_spelling(symbols)
   if written.has(:typed('|')) { fail Mistake.bar_in_phrase }
   (name, _) = read_name(@headword.expand(written))
@@ -392,7 +284,7 @@ fn Draft.add_sense(edit self, line: Line) {
 
   written = line.first_word()
   number = read_number(written) else fail Mistake.not_a_sense
-  expanded = @headword.expand(line.symbols(written.size))
+  expanded = @headword.expand(content_symbols(line, written.size))
   (labels, rest) = read_labels(expanded)
   if not labels.dropped.is_empty() { fail Mistake.misplaced_drop }
   definition = rest.strip_prefix([Symbol.typed(':')]) else rest

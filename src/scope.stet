@@ -15,10 +15,6 @@ spec fn head_line(lines: [Line], at: Int) -> Line fails Mistake {
     else fail :no_headword_yet
 }
 
-spec fn Line.is_sense(self) -> Bool {
-  @is_indented() and not @is_derived_form() and not @is_phrase()
-}
-
 // Where the phrase that this line is in begins. A phrase's senses are those right after it that are
 // indented more than its `*`.
 spec fn phrase_at(lines: [Line], at: Int) -> Int? {
@@ -60,17 +56,17 @@ spec fn is_lined_up(lines: [Line], at: Int) -> Bool {
   opaque
   0 <= at < lines.size and every above in 0..at {
     if lines[at].is_derived_form()
-        and lines[above].limits_forms()
+        and limits_forms(lines[above])
         and every between in above..at + 1 { lines[between].is_indented() } {
       lines[at].indent() <= lines[above].indent()
     }
   }
 }
 
-spec fn Line.limits_forms(self) -> Bool {
-  @is_derived_form()
-    or @is_phrase()
-    or (read_number(@first_word()) is some(number) and number == [1])
+spec fn limits_forms(line: Line) -> Bool {
+  line.is_derived_form()
+    or line.is_phrase()
+    or (read_number(line.first_word()) is some(number) and number == [1])
 }
 
 // An owner isn't in a phrase, and only a headword can own a phrase that's past a later form.
@@ -94,15 +90,15 @@ spec fn word_in_scope(lines: [Line], at: Int) -> (Name, Headword) fails Mistake 
 }
 
 spec fn main_word(line: Line) -> (Name, Headword) fails Mistake {
-  read_name(split_before(line.symbols(0), ['[', ':']).0)
+  read_name(split_before(content_symbols(line, 0), ['[', ':']).0)
 }
 
 spec fn form_word(main: Headword, line: Line) -> (Name, Headword) fails Mistake {
-  read_form_name(main, split_before(line.symbols(1), ['[', ':']).0)
+  read_form_name(main, split_before(content_symbols(line, 1), ['[', ':']).0)
 }
 
 spec fn phrase_name(word: Headword, line: Line) -> Name fails Mistake {
-  read_name(word.expand(split_before(line.symbols(1), ['[', ':']).0)).0
+  read_name(word.expand(split_before(content_symbols(line, 1), ['[', ':']).0)).0
 }
 
 spec fn owning_word(lines: [Line], star: Int) -> (Name, Headword) fails Mistake {
@@ -111,11 +107,15 @@ spec fn owning_word(lines: [Line], star: Int) -> (Name, Headword) fails Mistake 
 
 // The word gives each tilde its meaning, and is implied in a reference like `<#2>`.
 spec fn head_of(line: Line, skipped: Int, word: (Name, Headword)) -> Head fails Mistake {
-  read_head(line.number, word.0, word.1.expand(split_before(line.symbols(skipped), ['[', ':']).1))
+  read_head(
+    line.number,
+    word.0,
+    word.1.expand(split_before(content_symbols(line, skipped), ['[', ':']).1),
+  )
 }
 
 spec fn numbered_sense(line: Line, word: Headword, implied: Name?) -> Sense fails Mistake {
-  (labels, rest) = read_labels(word.expand(line.symbols(line.first_word().size)))
+  (labels, rest) = read_labels(word.expand(content_symbols(line, line.first_word().size)))
   definition = if rest.first() is some(:typed(':')) { rest[1..] } else { rest }
   Sense { line: line.number, labels: labels.own, parts: read_definition(definition, implied) }
 }

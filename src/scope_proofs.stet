@@ -26,8 +26,7 @@ spec fn is_word(word: Int, lines: [Line], start: Int, end: Int) -> Bool {
 spec fn is_margin(margin: Int?, lines: [Line], end: Int) -> Bool {
   opaque
   end <= lines.size and (if margin is some(at) { 0 <= at < end }) and every above in 0..end {
-    if lines[above].limits_forms()
-        and every between in above..end { lines[between].is_indented() } {
+    if limits_forms(lines[above]) and every between in above..end { lines[between].is_indented() } {
       margin is some(left) and lines[left].indent() <= lines[above].indent()
     }
   }

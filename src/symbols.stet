@@ -1,5 +1,6 @@
 // Turns a line into symbols, so that later steps can tell notation from ordinary characters.
 import unicode
+import ./encoding { is_control }
 import ./mistakes { Mistake }
 
 pub type Symbol =
@@ -7,20 +8,6 @@ pub type Symbol =
   | literal(Char)  // This is never notation: it was escaped, or came from a tilde.
   | tilde
   | double_tilde
-
-// Pasted text and joined files bring characters that the glossary's compiler can't see.
-pub fn without_invisibles(text: Str) -> Text {
-  Text.from_chars(text.char_list().filter(char => not is_invisible(char)))
-}
-
-// Joiners and variation selectors aren't here, since they change the shapes of letters.
-table is_invisible(char: Char) -> Bool {
-  '\u{feff}'                            => true               // a byte order mark
-  '\u{ad}' or '\u{200b}' or '\u{2060}'  => true               // where a line may wrap
-  '\u{61c}' or '\u{200e}' or '\u{200f}' => true               // which way text runs
-  '\u{202a}'..='\u{202e}' or '\u{2066}'..='\u{2069}' => true  // the same, for a stretch of text
-  else                                  => false
-}
 
 // Reads escapes and tildes, and shortens each run of spaces and tabs to one space.
 pub fn scan(line: Str) -> List<Symbol> {
@@ -43,11 +30,6 @@ pub fn scan(line: Str) -> List<Symbol> {
 
   if is_escaped { fail Mistake.trailing_backslash }
   symbols
-}
-
-// A tab is only a space. The two separators count, since an editor may show them as a line's end.
-pub fn is_control(char: Char) -> Bool {
-  char != '\t' and unicode.category(char) is :control | :line_separator | :paragraph_separator
 }
 
 pub fn is_combining(char: Char) -> Bool {
