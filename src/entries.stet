@@ -91,3 +91,17 @@ pub fn Entry.add_phrase(edit self, number: [Int], take name: Name, take head: He
   owner = Box.of(Reference { name: @name, number })
   Entry { line: head.sense.line, name, outline: Outline(inherited, head.sense), owner }
 }
+
+// A sense may be only a heading for senses or phrases, but one with nothing at all is a slip. A
+// derived form needs no definition, and nor does a headword that only introduces derived forms.
+pub fn Entry.first_undefined_line(self) -> Int? {
+  has_relatives = @origin is not none or not @derived.is_empty()
+  for number, sense in @outline.senses {
+    if not sense.parts.is_empty() or (number.is_empty() and has_relatives) { continue }
+    if not @outline.senses.has(number + [1]) and @phrases_of(number).is_empty() {
+      return sense.line
+    }
+  }
+
+  none
+}

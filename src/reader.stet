@@ -1,29 +1,27 @@
-// Reads the lines of a glossary into entries.
-part nesting, scope, scope_proofs
+// Reads the lines of a glossary into entries, a headword at a time. nesting.stet says which entry
+// each line belongs to, and drafts.stet reads it into that entry. The terms in the claims are
+// defined in scope.stet, and their proofs are in scope_proofs.stet.
+part drafts, nesting, scope, scope_proofs
 
 import unicode
 import ./comments { comment_problems, content_lines, content_symbols }
 import ./definitions { read_definition }
 import ./encoding { encoding_problem, without_invisibles }
 import ./entries { Entry, Head }
+import ./labels { read_labels }
 import ./lines { Line }
 import ./mistakes { Mistake, Problem }
-import ./names { Name, split_homograph }
+import ./names { Name }
 import ./outlines { Outline, Sense, SenseNumber, is_next, read_number }
-import ./symbols { Symbol, enclosed, past, split_before, term, trim, with_plain_spaces }
-import ./tildes { Headword, read_headword }
+import ./spellings { read_form_name, read_name, split_spelling }
+import ./symbols { Symbol, past, split_before }
+import ./tildes { Headword }
 
 pub data Reading { entries: List<Entry> = [], problems: List<Problem> = [] }
-
-// An entry that's being read, and the word that its tildes stand for.
-type Draft { entry: Entry, headword: Headword }
 
 // The entries under one headword, in the order that they begin. `word` is the position of the
 // headword's, which is first, or of its latest derived form's.
 type Block { drafts: List<Draft>, word: Int }
-
-// In `[verb, -noun]`, "verb" is the line's own, and "noun" is dropped.
-data Labels { own: List<Text> = [], dropped: List<Text> = [] }
 
 // Reports only the first mistake in each entry, since those after it often follow from it.
 pub fn read(input: [u8]) -> Reading {
@@ -172,152 +170,6 @@ fn lacks_indent(line: Line, above: [Line]) -> Bool {
     or (latest_of_headword(above) is some(latest) and is_next(number, latest))
 }
 
-// Reads `headword^2 [labels]: definition`, where only the headword is required.
-fn read_main(line: Line, above: [Line]) -> Draft {
-  claim if succeeds { begins_headword(result, line) }
-
-  if line.is_indented() { fail Mistake.no_headword_yet }
-  if line.is_phrase() { fail Mistake.unindented_phrase }
-  if lacks_indent(line, above) { fail Mistake.unindented_sense }
-
-  symbols = content_symbols(line, 0)
-  (written, rest) = split_spelling(symbols)
-  (name, headword) = read_name(written)
-  head = read_head(line.number, name, headword.expand(rest))
-  if not head.dropped.is_empty() { fail Mistake.misplaced_drop }
-  Draft { entry: Entry(name, head.sense), headword }
-}
-
-// Reads `+ ~ion [labels]: definition`. A tilde in the form itself stands for the main headword, and
-// from there on, the form is in scope.
-fn Draft.read_derived_form(edit self, line: Line) -> Draft {
-  claim if succeeds { begins_form(old self, self, result, line) }
-  claim @word() == (old self).word() and identical(@entry.outline, old @entry.outline)
-
-  symbols = content_symbols(line, "+".size)
-  (written, rest) = split_spelling(symbols)
-  (name, headword) = read_form_name(@headword, written)
-  head = read_head(line.number, name, headword.expand(rest))
-  spec first = head
-  entry = @entry.derive(name, head)
-
-  // A headword inherits nothing, so it passes on only the labels of its own line.
-  prove if inherits(@entry, []) {
-    inherits(entry, without(@entry.outline.senses[[]].labels, first.dropped))
-  }
-
-  form = Draft { entry, headword }
-
-  // These are the word and the line that scope.stet finds. Saying so keeps the proof quick.
-  prove form_word(@headword, line) returns word and word == form.word()
-  prove head_of(line, 1, form.word()) returns found
-    and found == first
-    and form.has_only(first.sense)
-  form
-}
-
-fn read_form_name(main: Headword, written: [Symbol]) -> (Name, Headword) {
-  (word, homograph) = split_before(written, ['^'])
-  read_name(main.expand_form(trim(word)) + main.expand(homograph))
-}
-
-// Reads `* ~ home [labels]: definition`, which the sense with this number owns. This draft's word
-// stays in scope, for tildes and for a reference such as `<#2>`.
-fn Draft.read_phrase(edit self, line: Line, number: [Int]) -> Draft {
-  claim if succeeds { begins_phrase(old self, self, number, result, line) }
-
-  symbols = content_symbols(line, "*".size)
-  (written, rest) = split_spelling(symbols)
-  if written.has(:typed('|')) { fail Mistake.bar_in_phrase }
-  (name, _) = read_name(@headword.expand(written))
-  head = read_head(line.number, @entry.name, @headword.expand(rest))
-  Draft { entry: @entry.add_phrase(number, name, head), headword: @headword }
-}
-
-// Splits a headword's, a form's or a phrase's line before its labels or its definition.
-fn split_spelling(symbols: [Symbol]) -> ([Symbol], [Symbol]) {
-  (written, rest) = split_before(symbols, ['[', ':'])
-  if cuts_number(written, rest) { fail Mistake.colon_between_digits }
-  (written, rest)
-}
-
-// The colon in `2:1 purchase` may be meant as part of the word, but not the one in `fathom^1:6`.
-// `\2:1` counts too, since its backslash only says that the line isn't a sense.
-fn cuts_number(written: [Symbol], rest: [Symbol]) -> Bool {
-  written.last() is some(:typed('0'..='9') | :literal('0'..='9'))
-    and rest is [:typed(':'), :typed('0'..='9'), ..]
-    and not written.has(:typed('^'))
-}
-
-fn read_name(written: [Symbol]) -> (Name, Headword) {
-  (word, homograph) = split_homograph(written)
-  headword = read_headword(with_plain_spaces(word))
-  (Name { spelling: unicode.nfc(headword.spelling()), homograph }, headword)
-}
-
-// Reads the `[labels]: definition` that follows a headword.
-fn read_head(line: Int, name: Name, symbols: [Symbol]) -> Head {
-  // scope.stet relies on this: the labels are kept, and `name` is implied in a reference.
-  claim if succeeds {
-    read_labels(symbols) returns (written, after)
-      and result.sense.line == line
-      and result.sense.labels == written.own
-      and result.dropped == written.dropped
-      and result.sense.parts == read_definition(past(after, ':') else after, name)
-  }
-
-  (labels, rest) = read_labels(symbols)
-  definition = if rest.is_empty() {
-    rest
-  } else {
-    rest.strip_prefix([Symbol.typed(':')]) else fail Mistake.missing_colon
-  }
-
-  sense = Sense { line, labels: labels.own, parts: read_definition(definition, name) }
-  Head { sense, dropped: labels.dropped }
-}
-
-// Reads `2.1 [labels] definition`. The definition may follow a colon, as a headword's does.
-fn Draft.add_sense(edit self, line: Line) {
-  claim if succeeds { adds_sense(old self, self, line) }
-  claim @word() == (old self).word()
-
-  written = line.first_word()
-  number = read_number(written) else fail Mistake.not_a_sense
-  expanded = @headword.expand(content_symbols(line, written.size))
-  (labels, rest) = read_labels(expanded)
-  if not labels.dropped.is_empty() { fail Mistake.misplaced_drop }
-  definition = rest.strip_prefix([Symbol.typed(':')]) else rest
-
-  // In a phrase's sense, `<#2>` could be the phrase's or its word's.
-  implied: Name? = if @entry.owner is none { @entry.name } else { none }
-  parts = read_definition(definition, implied)
-  @entry.outline.add(number, Sense { line: line.number, labels: labels.own, parts })
-}
-
-// Reads any number of groups such as `[nautical, dated]`, and returns what follows them.
-fn read_labels(symbols: [Symbol]) -> (Labels, [Symbol]) {
-  var labels = Labels {}, rest = trim(symbols)
-  while enclosed(rest, '[', ']') is some((group, after)) {
-    for label in group.split_where(symbol => symbol == :typed(',')) {
-      if trim(label).strip_prefix([Symbol.typed('-')]) is some(dropped) {
-        labels.dropped.push(read_label(dropped))
-      } else {
-        labels.own.push(read_label(label))
-      }
-    }
-
-    rest = trim(after)
-  }
-
-  (labels, rest)
-}
-
-fn read_label(symbols: [Symbol]) -> Text {
-  if trim(symbols).is_empty() { fail Mistake.empty_label }
-  term(symbols)
-}
-
 fn Block.finish(take self) -> List<Entry> {
   spec all = (old self).drafts
   claim if succeeds {
@@ -325,7 +177,7 @@ fn Block.finish(take self) -> List<Entry> {
   }
 
   // A phrase can come between its word's senses, so the first slip may not be in the first draft.
-  if @drafts.filter_map(draft => first_undefined(draft.entry)).min() is some(line) {
+  if @drafts.filter_map(draft => draft.entry.first_undefined_line()).min() is some(line) {
     fail Problem { line, mistake: :undefined }
   }
 
@@ -337,18 +189,4 @@ fn Block.finish(take self) -> List<Entry> {
   }
 
   entries
-}
-
-// A sense may be only a heading for senses or phrases, but one with nothing at all is a slip. A
-// derived form needs no definition, and nor does a headword that only introduces derived forms.
-fn first_undefined(entry: Entry) -> Int? {
-  has_relatives = entry.origin is not none or not entry.derived.is_empty()
-  for number, sense in entry.outline.senses {
-    if not sense.parts.is_empty() or (number.is_empty() and has_relatives) { continue }
-    if not entry.outline.senses.has(number + [1]) and entry.phrases_of(number).is_empty() {
-      return sense.line
-    }
-  }
-
-  none
 }
