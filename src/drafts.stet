@@ -9,8 +9,7 @@ fn read_main(line: Line, above: [Line]) -> Draft {
   claim if succeeds { begins_headword(result, line) }
 
   if line.is_indented() { fail Mistake.no_headword_yet }
-  if line.is_phrase() { fail Mistake.unindented_phrase }
-  if lacks_indent(line, above) { fail Mistake.unindented_sense }
+  refuse_lost_indent(line, above)
 
   symbols = content_symbols(line, 0)
   (written, rest) = split_spelling(symbols)

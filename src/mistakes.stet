@@ -22,7 +22,7 @@ pub type Mistake =
   | bare_hash
   | late_comment
   | not_a_sense
-  | unindented_sense
+  | unindented_sense_or_form
   | unindented_phrase
   | sense_outside_form
   | nested_form
@@ -65,7 +65,8 @@ pub fn Mistake.message(self) -> Text {
     :bare_hash => `write "# " to begin a comment, or \# to begin a headword`
     :late_comment => `give a comment its own line (or write \# for the plain character)`
     :not_a_sense => "an indented line begins with a sense number, such as 2 or 2.1, or with + or *"
-    :unindented_sense => `indent a sense or a derived form (or begin with \ if it's a headword)`
+    :unindented_sense_or_form =>
+      `indent a sense or a derived form (or begin with \ if it's a headword)`
     :unindented_phrase => `indent a phrase (or begin with \* if it's a headword)`
     :sense_outside_form =>
       "move this sense above the derived forms, or indent it more than its form's +"

@@ -157,7 +157,7 @@ test "an unindented number is a headword, unless it could be a sense that comes 
     + numbers_after(model.rows.filter(row => not row.is_in_phrase()))
     + numbers_after(model.rows.filter(row => row.entry == main))
   lines = lines_of(model)
-  slip = Problem { line: page.line_number(lines.size), mistake: :unindented_sense }
+  slip = Problem { line: page.line_number(lines.size), mistake: :unindented_sense_or_form }
   for number in Set.of(model.rows.flat_map(row => next_numbers(row))) {
     for rest in [" y: x", "\u{a0}y: x", ": x", ".:x", "[y]: x"] {
       problems = reader.read(page.text(lines + [number + rest])).problems

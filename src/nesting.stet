@@ -42,6 +42,8 @@ fn Nesting.place(edit self, lines: [Line], at: Int) -> Role {
   }
 
   if lines[@word].is_indented() and line.indent() <= lines[@word].indent() {
+    // `Draft.add_sense` checks this too, but won't see this line. Without a number it isn't a
+    // sense at all, so advice on where to move it would mislead.
     if read_number(line.first_word()) is none { fail Mistake.not_a_sense }
     fail Mistake.sense_outside_form
   }
@@ -72,26 +74,6 @@ fn next_phrase(lines: [Line], at: Int, above: Int?) -> Int? {
   if line.is_phrase() { return at }
   star = try above
   if line.indent() > lines[star].indent() { star } else { none }
-}
-
-// Returns the sense number of the last line that's in no phrase.
-fn latest_outside_phrases(lines: [Line]) -> SenseNumber {
-  start = lines.find_last_where(line => not line.is_indented()) else 0
-  var latest: SenseNumber = [], phrase: Int? = none
-  for at in start..lines.size {
-    phrase = next_phrase(lines, at, phrase)
-    if phrase is none { latest = lines[at].sense_number() }
-  }
-
-  latest
-}
-
-// Returns the number of the last headword's own last sense, which is above all its derived forms.
-fn latest_of_headword(lines: [Line]) -> SenseNumber? {
-  start = try lines.find_last_where(line => not line.is_indented())
-  beneath = lines[start + 1..]
-  end = beneath.find_where(line => line.is_derived_form()) else beneath.size
-  latest_outside_phrases(beneath[..end])
 }
 
 fn Nesting.find_owner(self, lines: [Line], at: Int) -> Int {

@@ -1,8 +1,9 @@
 // Reads the lines of a glossary into entries, a headword at a time. nesting.stet says which entry
 // each line belongs to, and drafts.stet reads it into that entry. The terms in the claims are
 // defined in scope.stet, and their proofs are in scope_proofs.stet.
-part drafts, nesting, scope, scope_proofs
+part drafts, lost_indents, nesting, scope, scope_proofs
 
+import unicode
 import unicode
 import ./comments { comment_problems, content_lines, content_symbols }
 import ./definitions { read_definition }
@@ -156,18 +157,6 @@ fn Block.read_indented(edit self, lines: [Line], start: Int, at: Int, role: Role
       proof sense_is_read(old self, self, lines, start, at, last)
     }
   }
-}
-
-// A headword may begin with a number, as "12 metre" does, but not with the next sense's. This goes
-// by the lines above and not by their entries, which are missing if they have a mistake.
-fn lacks_indent(line: Line, above: [Line]) -> Bool {
-  if line.is_derived_form() { return true }
-  (written, _) = unicode.split_prefix_where(line.first_word(), char => char is not ':' | '[')
-  number = read_number(written) else return false
-  previous = above.last() else return false
-  is_next(number, previous.sense_number())
-    or is_next(number, latest_outside_phrases(above))
-    or (latest_of_headword(above) is some(latest) and is_next(number, latest))
 }
 
 fn Block.finish(take self) -> List<Entry> {

@@ -58,6 +58,10 @@ test "only its own headword's sense 1 and earlier forms limit a derived form's i
   expect problems("sail\n    1 a\n    + ~or\n  + ~er\n    + ~ing") == [(5, :nested_form)]
 }
 
+test "a line with no number is reported as that, even where a sense would be misplaced" {
+  expect problems("sail\n  + ~or\n  a hand") == [(3, :not_a_sense)]
+}
+
 test "a space has to part a sense's number from a colon, as from a label" {
   expect problems("port\n  1{each(":", "[old]")} a gate") == [(2, :not_a_sense)]
 }
@@ -71,35 +75,43 @@ test "a bare # is a faulty headword, so the lines beneath it add no mistakes" {
 
 test "a headword can begin with a number, unless it would be the next sense" {
   expect problems("aft\n  1 back\n12 metre: a yacht\n\\1 design: a class\n420: a dinghy") == []
-  expect problems("aft\n  1 back\n2 rear: end") == [(3, :unindented_sense)]
+  expect problems("aft\n  1 back\n2 rear: end") == [(3, :unindented_sense_or_form)]
 }
 
 test "an unindented derived form is refused, even with no good entry above it" {
-  expect problems("+ rower: one who rows") == [(1, :unindented_sense)]
+  expect problems("+ rower: one who rows") == [(1, :unindented_sense_or_form)]
   expect problems("row: ]\n+ rower: one who rows")
-    == [(1, :stray_mark(']')), (2, :unindented_sense)]
+    == [(1, :stray_mark(']')), (2, :unindented_sense_or_form)]
 }
 
 test "the line above says which sense is next, even if its entry has a mistake" {
   expect problems("aft\n  1 back\nbow: ]\n2 stroke: an engine") == [(3, :stray_mark(']'))]
-  expect problems("bow\n  1 ]\n2 rower: x") == [(2, :stray_mark(']')), (3, :unindented_sense)]
-  expect problems("aft\n1 back: x") == [(1, :undefined), (2, :unindented_sense)]
+  expect problems("bow\n  1 ]\n2 rower: x")
+    == [(2, :stray_mark(']')), (3, :unindented_sense_or_form)]
+  expect problems("aft\n1 back: x") == [(1, :undefined), (2, :unindented_sense_or_form)]
   expect problems("1 design: a class\n420 dinghy: a boat\n421 yawl: a boat") == []
 }
 
 test "the headword's next sense number is a slip, whatever forms and phrases come between" {
-  expect problems("port\n  1 a gate\n  + ~er\n2 a harbor: \{port}") == [(4, :unindented_sense)]
-  expect problems("row\n  1 to ~\n  + ~er\n2 stroke: an engine") == [(4, :unindented_sense)]
-  expect problems("a: x\n  + b\n    1 x\n1 y: x") == [(4, :unindented_sense)]
+  expect problems("port\n  1 a gate\n  + ~er\n2 a harbor: \{port}")
+    == [(4, :unindented_sense_or_form)]
+  expect problems("row\n  1 to ~\n  + ~er\n2 stroke: an engine") == [(4, :unindented_sense_or_form)]
+  expect problems("a: x\n  + b\n    1 x\n1 y: x") == [(4, :unindented_sense_or_form)]
 
   glossary = "a\n  1 x\n  2 x\n    * b\n      1 x\n  + c\n    1 x\n  + d\n  * e: x"
-  expect problems("{glossary}\n{each("2.1", "3")} y: x") == [(10, :unindented_sense)]
+  expect problems("{glossary}\n{each("2.1", "3")} y: x") == [(10, :unindented_sense_or_form)]
   expect problems("{glossary}\n{each("1.1", "2", "4")} y: x") == []
+}
+
+test "with no headword above it, an unindented number can only go on from the indented lines" {
+  expect problems("  + b\n    1 x\n1 y: x") == [(1, :no_headword_yet)]
+  expect problems("  1 x\n  * b: x\n2 y: x")
+    == [(1, :no_headword_yet), (3, :unindented_sense_or_form)]
 }
 
 test "a colon or a label ends an unindented number, as a space does" {
   line = each(`2: a harbor {port}`, "2.: a harbor", "1.1[old]: a harbor", "2[old] a harbor")
-  expect problems("port\n  1 a gate\n{line}") == [(3, :unindented_sense)]
+  expect problems("port\n  1 a gate\n{line}") == [(3, :unindented_sense_or_form)]
 }
 
 test "a number that isn't next, or is escaped or part of a word, is still a headword" {
