@@ -9,7 +9,7 @@ import ./symbols {
 
 pub type Part = words(Text) | translation(Text) | reference(Reference)
 
-// This is what was written, so the name may lack its homograph number, or name nothing at all.
+// What was written in `<…>`. The name may lack its homograph number, or name nothing at all.
 pub data Reference { name: Name, number: SenseNumber }
 
 // `implied` is the entry that a reference such as `<#2>` is about. If it's none, that's refused.

@@ -1,5 +1,4 @@
 // An entry as its compiler wrote it, with the tildes expanded.
-import ./definitions { Reference }
 import ./names { Name }
 import ./outlines { Outline, Sense, SenseNumber }
 
@@ -11,9 +10,12 @@ pub data Entry {
   derived: List<Name> = [],
 
   // Most entries have neither of these, so they're boxed to keep entries small.
-  owner: Box<Reference>? = none,  // This is the line that a phrase belongs to.
+  owner: Box<Place>? = none,  // This is the line that a phrase belongs to.
   phrases: Box<Map<SenseNumber, List<Name>>>? = none,
 }
+
+// An entry that exists, or one of its senses. Unlike a `Reference`, it has that entry's whole name.
+pub data Place { name: Name, number: SenseNumber }
 
 // An entry's first line, and the labels that it says not to inherit.
 pub data Head { sense: Sense, dropped: List<Text> }
@@ -88,7 +90,7 @@ pub fn Entry.add_phrase(edit self, number: [Int], take name: Name, take head: He
   var phrases = @phrases.take() else Box.of(Map<SenseNumber, List<Name>>())
   phrases.value.get_or_insert(number, []).push(name)
   @phrases = phrases
-  owner = Box.of(Reference { name: @name, number })
+  owner = Box.of(Place { name: @name, number })
   Entry { line: head.sense.line, name, outline: Outline(inherited, head.sense), owner }
 }
 

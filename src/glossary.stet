@@ -55,6 +55,21 @@ pub fn Glossary.add(edit self, take entry: Entry) {
   homographs.push(entry)
 }
 
+// Returns the entry with exactly this name, such as a `Place` has.
+pub fn Glossary.named(self, name: Name) -> read Entry? {
+  claim (result is not none) == any entry in @spelled(name.spelling) { entry.name == name }
+  claim if result is some(found) {
+    found.name == name and every _, homographs in @by_spelling {
+      every entry in homographs {
+        if entry.name == name { identical(entry, found) }
+      }
+    }
+  }
+
+  homographs = try @by_spelling.get(name.spelling)
+  homographs.first_where(entry => entry.name.homograph == name.homograph)
+}
+
 spec fn fits(written: Name, name: Name) -> Bool {
   written.spelling == name.spelling
     and (written.homograph is none or written.homograph == name.homograph)

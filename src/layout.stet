@@ -52,7 +52,11 @@ fn phrase_list(names: [Name]) -> Text { names.map(name => name.printed()).join("
 pub fn reverse_text(glossary: Glossary, links: [Link]) -> Text {
   var text = ""
   for group in links.chunks_by(link => link.translation) {
-    places = group.map(link => labeled_place(target(glossary, link.source), link.source.number))
+    places = group.map(link => {
+      entry = glossary.named(link.source.name) else panic("links are made from the entries")
+      labeled_place(entry, link.source.number)
+    })
+
     text.add("{group[0].translation} → {places.join("; ")}\n")
   }
 

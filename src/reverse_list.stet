@@ -1,10 +1,10 @@
 // The list that leads from translations back to headwords.
 import ./alphabet
-import ./definitions { Part, Reference }
-import ./entries { Entry }
+import ./definitions { Part }
+import ./entries { Entry, Place }
 
-// `source` has its entry's whole name, so it tells homographs apart.
-pub data Link { translation: Text, source: Reference }
+// `source` is the sense that marks the translation.
+pub data Link { translation: Text, source: Place }
 
 // Returns a link for each translation of each sense. The sort is stable, so those of one
 // translation stay in the order of `entries`.
@@ -37,11 +37,11 @@ fn add_links(edit found: Set<Link>, entry: Entry) {
         == ((old found).has(link) or (marks(entry, link) and not _rest.has(link.source.number)))
     }
 
-    add_sense_links(edit found, Reference { name: entry.name, number }, sense.parts)
+    add_sense_links(edit found, Place { name: entry.name, number }, sense.parts)
   }
 }
 
-fn add_sense_links(edit found: Set<Link>, source: Reference, parts: [Part]) {
+fn add_sense_links(edit found: Set<Link>, source: Place, parts: [Part]) {
   claim every link: Link {
     found.has(link)
       == ((old found).has(link)
