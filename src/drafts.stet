@@ -1,11 +1,11 @@
 // Reads each kind of line into a new entry, or into one that's under way.
 part of reader
 
-// An entry that's being read, and the word that its tildes stand for.
-type Draft { entry: Entry, headword: Headword }
+// An entry that's being read, and what its tildes stand for.
+type Draft { entry: Entry, tilde: TildeText }
 
 // Reads `headword^2 [labels]: definition`, where only the headword is required.
-fn read_main(line: Line, above: [Line]) -> Draft {
+fn read_headword(line: Line, above: [Line]) -> Draft {
   claim if succeeds { begins_headword(result, line) }
 
   if line.is_indented() { fail Mistake.no_headword_yet }
@@ -13,13 +13,13 @@ fn read_main(line: Line, above: [Line]) -> Draft {
 
   symbols = content_symbols(line, 0)
   (written, rest) = split_spelling(symbols)
-  (name, headword) = read_name(written)
-  head = read_head(line.number, name, headword.expand(rest))
-  if not head.dropped.is_empty() { fail Mistake.misplaced_drop }
-  Draft { entry: Entry(name, head.sense), headword }
+  (name, tilde) = read_name(written)
+  opening = read_opening(line.number, name, tilde.expand(rest))
+  if not opening.dropped.is_empty() { fail Mistake.misplaced_drop }
+  Draft { entry: Entry(name, opening.sense), tilde }
 }
 
-// Reads `+ ~ion [labels]: definition`. A tilde in the form itself stands for the main headword, and
+// Reads `+ ~ion [labels]: definition`. A tilde in the form itself stands for the headword, and
 // from there on, the form is in scope.
 fn Draft.read_derived_form(edit self, line: Line) -> Draft {
   claim if succeeds { begins_form(old self, self, result, line) }
@@ -27,23 +27,23 @@ fn Draft.read_derived_form(edit self, line: Line) -> Draft {
 
   symbols = content_symbols(line, "+".size)
   (written, rest) = split_spelling(symbols)
-  (name, headword) = read_form_name(@headword, written)
-  head = read_head(line.number, name, headword.expand(rest))
-  spec first = head
-  entry = @entry.derive(name, head)
+  (name, tilde) = read_form_name(@tilde, written)
+  opening = read_opening(line.number, name, tilde.expand(rest))
+  spec taken = opening
+  entry = @entry.derive(name, opening)
 
   // A headword inherits nothing, so it passes on only the labels of its own line.
   prove if inherits(@entry, []) {
-    inherits(entry, without(@entry.outline.senses[[]].labels, first.dropped))
+    inherits(entry, without(@entry.outline.senses[[]].labels, taken.dropped))
   }
 
-  form = Draft { entry, headword }
+  form = Draft { entry, tilde }
 
   // These are the word and the line that scope.stet finds. Saying so keeps the proof quick.
-  prove form_word(@headword, line) returns word and word == form.word()
-  prove head_of(line, 1, form.word()) returns found
-    and found == first
-    and form.has_only(first.sense)
+  prove form_of(@tilde, line) returns word and word == form.word()
+  prove opening_of(line, 1, form.word()) returns found
+    and found == taken
+    and form.has_only(taken.sense)
   form
 }
 
@@ -55,13 +55,13 @@ fn Draft.read_phrase(edit self, line: Line, number: [Int]) -> Draft {
   symbols = content_symbols(line, "*".size)
   (written, rest) = split_spelling(symbols)
   if written.has(:typed('|')) { fail Mistake.bar_in_phrase }
-  (name, _) = read_name(@headword.expand(written))
-  head = read_head(line.number, @entry.name, @headword.expand(rest))
-  Draft { entry: @entry.add_phrase(number, name, head), headword: @headword }
+  (name, _) = read_name(@tilde.expand(written))
+  opening = read_opening(line.number, @entry.name, @tilde.expand(rest))
+  Draft { entry: @entry.add_phrase(number, name, opening), tilde: @tilde }
 }
 
-// Reads the `[labels]: definition` that follows a headword.
-fn read_head(line: Int, name: Name, symbols: [Symbol]) -> Head {
+// Reads the `[labels]: definition` that follows the spelling on an entry's first line.
+fn read_opening(line: Int, name: Name, symbols: [Symbol]) -> Opening {
   // scope.stet relies on this: the labels are kept, and `name` is implied in a reference.
   claim if succeeds {
     read_labels(symbols) returns (written, after)
@@ -79,7 +79,7 @@ fn read_head(line: Int, name: Name, symbols: [Symbol]) -> Head {
   }
 
   sense = Sense { line, labels: labels.own, parts: read_definition(definition, name) }
-  Head { sense, dropped: labels.dropped }
+  Opening { sense, dropped: labels.dropped }
 }
 
 // Reads `2.1 [labels] definition`. The definition may follow a colon, as a headword's does.
@@ -89,7 +89,7 @@ fn Draft.add_sense(edit self, line: Line) {
 
   written = line.first_word()
   number = read_number(written) else fail Mistake.not_a_sense
-  expanded = @headword.expand(content_symbols(line, written.size))
+  expanded = @tilde.expand(content_symbols(line, written.size))
   (labels, rest) = read_labels(expanded)
   if not labels.dropped.is_empty() { fail Mistake.misplaced_drop }
   definition = rest.strip_prefix([Symbol.typed(':')]) else rest

@@ -17,21 +17,21 @@ pub data Entry {
 // An entry that exists, or one of its senses. Unlike a `Reference`, it has that entry's whole name.
 pub data Place { name: Name, number: SenseNumber }
 
-// An entry's first line, and the labels that it says not to inherit.
-pub data Head { sense: Sense, dropped: List<Text> }
+// What follows the spelling on an entry's first line: its top sense, and the labels not to inherit.
+pub data Opening { sense: Sense, dropped: List<Text> }
 
-pub fn Entry.new(take name: Name, take head: Sense) -> Entry {
-  Entry { line: head.line, name, outline: Outline(Set(), head) }
+pub fn Entry.new(take name: Name, take top: Sense) -> Entry {
+  Entry { line: top.line, name, outline: Outline(Set(), top) }
 }
 
 // Makes the entry of a derived form. It stands beneath the headword's line and beside the numbered
 // senses, so only that line's labels cover it.
-pub fn Entry.derive(edit self, take name: Name, take head: Head) -> Entry {
-  claim succeeds == every label in head.dropped { @outline.covers([], label) }
+pub fn Entry.derive(edit self, take name: Name, take opening: Opening) -> Entry {
+  claim succeeds == every label in opening.dropped { @outline.covers([], label) }
   claim if succeeds {
     every label: Text {
       result.outline.inherited.has(label)
-        == (not head.dropped.has(label)
+        == (not opening.dropped.has(label)
           and (@outline.inherited.has(label)
             or (@outline.senses.get([]) is some(line) and line.labels.has(label))))
     }
@@ -40,9 +40,14 @@ pub fn Entry.derive(edit self, take name: Name, take head: Head) -> Entry {
   // The form's own labels, and those that it drops, don't reach back to its headword.
   claim identical(self, Entry { ..old self, derived: @derived })
 
-  inherited = @outline.passed_on([], head.dropped)
+  inherited = @outline.passed_on([], opening.dropped)
   @derived.push(name)
-  Entry { line: head.sense.line, name, outline: Outline(inherited, head.sense), origin: @name }
+  Entry {
+    line: opening.sense.line,
+    name,
+    outline: Outline(inherited, opening.sense),
+    origin: @name,
+  }
 }
 
 // Returns the phrases that a sense owns, in the order that they were written.
@@ -63,14 +68,14 @@ pub spec fn Entry.owns(self, number: [Int], phrase: Entry, dropped: [Text]) -> B
 }
 
 // Makes the entry of a phrase, which belongs to the sense with this number.
-pub fn Entry.add_phrase(edit self, number: [Int], take name: Name, take head: Head) -> Entry {
-  claim succeeds == every label in head.dropped { @outline.covers(number, label) }
-  claim if succeeds { @owns(number, result, head.dropped) }
+pub fn Entry.add_phrase(edit self, number: [Int], take name: Name, take opening: Opening) -> Entry {
+  claim succeeds == every label in opening.dropped { @outline.covers(number, label) }
+  claim if succeeds { @owns(number, result, opening.dropped) }
 
   // The phrase has the name that it was given, and only its first line so far.
   claim if succeeds {
     identical(result.name, old name)
-      and result.outline.senses.get([]) == (old head).sense
+      and result.outline.senses.get([]) == (old opening).sense
       and result.phrases is none
       and every other, _ in result.outline.senses { other.is_empty() }
   }
@@ -86,12 +91,12 @@ pub fn Entry.add_phrase(edit self, number: [Int], take name: Name, take head: He
 
   claim identical(self, Entry { ..old self, phrases: @phrases })
 
-  inherited = @outline.passed_on(number, head.dropped)
+  inherited = @outline.passed_on(number, opening.dropped)
   var phrases = @phrases.take() else Box.of(Map<SenseNumber, List<Name>>())
   phrases.value.get_or_insert(number, []).push(name)
   @phrases = phrases
   owner = Box.of(Place { name: @name, number })
-  Entry { line: head.sense.line, name, outline: Outline(inherited, head.sense), owner }
+  Entry { line: opening.sense.line, name, outline: Outline(inherited, opening.sense), owner }
 }
 
 // A sense may be only a heading for senses or phrases, but one with nothing at all is a slip. A

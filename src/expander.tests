@@ -74,7 +74,7 @@ test "a derived form is a full entry, with its own scope and its headword's labe
     """
 }
 
-test "each derived form is made from the main headword, and not from the form before it" {
+test "each derived form is made from the headword, and not from the form before it" {
   text = expand("sail\n  + ~or: a ~\n  + ~ing: of ~\nrow: to ~")
   expect text.contains("\n  a sailor\n") and text.contains("\n  of sailing\n")
   expect text.starts_with("row\n  to row\n")

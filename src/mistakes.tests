@@ -152,10 +152,10 @@ test "an unindented number is a headword, unless it could be a sense that comes 
   page: Page,
 ) {
   model = plan.model()
-  main = model.rows.find_last_where(row => row.above is none) else panic("there's a headword")
+  headword = model.rows.find_last_where(row => row.above is none) else panic("there's a headword")
   refused = numbers_after(model.rows)
     + numbers_after(model.rows.filter(row => not row.is_in_phrase()))
-    + numbers_after(model.rows.filter(row => row.entry == main))
+    + numbers_after(model.rows.filter(row => row.entry == headword))
   lines = lines_of(model)
   slip = Problem { line: page.line_number(lines.size), mistake: :unindented_sense_or_form }
   for number in Set.of(model.rows.flat_map(row => next_numbers(row))) {

@@ -58,7 +58,7 @@ pub type Piece = words(Wording) | translation(Wording) | reference(u8, Style)
 pub type Style = shortest | spelled_out | decomposed | spaced | with_tilde
 
 // What comes before a definition's first word. A headword's line has had its own colon by then.
-pub table Lead  | written: Str       | in_sense: Str | in_head: Str {
+pub table Lead  | written: Str       | in_sense: Str | in_top: Str {
   space         | " "                | ""            | ""
   colon         | ":"                | ""            | ":"
   spaced_colon  | "\u{a0}: \t\u{a0}" | ""            | ": \u{a0}"
@@ -127,12 +127,12 @@ pub data Row {
 }
 
 fn rows_of(steps: [(Step, Content)]) -> List<Row> {
-  var rows = List<Row>(), main = 0
+  var rows = List<Row>(), headword = 0
   for at, (step, content) in steps {
-    if step is :headword(_) { main = at }
+    if step is :headword(_) { headword = at }
     rows.push(match step {
       :headword(word) => headword_row(at, word, content)
-      :derived_form(form) => form_row(rows, main, form, content)
+      :derived_form(form) => form_row(rows, headword, form, content)
       :sense(climb) => sense_row(rows, climbed(rows, climb), content)
       :subsense => sense_row(rows, at - 1, content)
       :phrase(phrase, climb) => phrase_row(rows, owner_of(rows, climb else 0), phrase, content)
@@ -176,17 +176,17 @@ pub fn headword_row(at: Int, word: Word, content: Content) -> Row {
   }
 }
 
-pub fn form_row(rows: [Row], main: Int, form: Form, content: Content) -> Row {
+pub fn form_row(rows: [Row], headword: Int, form: Form, content: Content) -> Row {
   Row {
     entry: rows.size,
     word: rows.size,
-    above: main,
+    above: headword,
     number: [],
     indent: "  ",
     written: "+ {form.written}",
-    title: rows[main].fill(form.whole),
-    whole: rows[main].fill(form.whole),
-    stem: rows[main].fill(form.stem),
+    title: rows[headword].fill(form.whole),
+    whole: rows[headword].fill(form.whole),
+    stem: rows[headword].fill(form.stem),
     content,
   }
 }
@@ -346,7 +346,7 @@ fn Model.labels(self, row: Row) -> Text {
 }
 
 fn Model.definition(self, row: Row) -> Text {
-  lead = if row.number.is_empty() { row.content.lead.in_head } else { row.content.lead.in_sense }
+  lead = if row.number.is_empty() { row.content.lead.in_top } else { row.content.lead.in_sense }
   "{lead}x"
     + row.pieces()
       .map(piece => match piece {
@@ -388,29 +388,29 @@ fn Row.has_word(self, word: Str) -> Bool {
   not word.has(' ') and padded.contains(" {word} ")
 }
 
-fn Model.see_also(self, head: Row, sorted: [Row]) -> Text {
-  word = head.spelling()
-  if sorted.any(row => row.entry != head.entry and row.spelling() == word) { return "" }
+fn Model.see_also(self, top: Row, sorted: [Row]) -> Text {
+  word = top.spelling()
+  if sorted.any(row => row.entry != top.entry and row.spelling() == word) { return "" }
 
   names = sorted
-    .filter(row => row.is_phrase() and row.entry != head.entry)
+    .filter(row => row.is_phrase() and row.entry != top.entry)
     .filter(row => row.has_word(word) and @rows[row.word].spelling() != word)
     .map(row => @name(row))
   if names.is_empty() { "" } else { "  See also: {names.join("; ")}\n" }
 }
 
-fn Model.entry(self, head: Row) -> Text {
+fn Model.entry(self, top: Row) -> Text {
   var text = ""
   for at, row in @rows {
-    if row.entry == head.entry { text += @sense(at) }
+    if row.entry == top.entry { text += @sense(at) }
   }
 
-  text += @phrases(head.entry, "  ")
-  if head.above is some(above) {
-    text += "  {if head.is_phrase() { "Phrase of" } else { "Derived from" }}: {@place(@rows[above])}\n"
+  text += @phrases(top.entry, "  ")
+  if top.above is some(above) {
+    text += "  {if top.is_phrase() { "Phrase of" } else { "Derived from" }}: {@place(@rows[above])}\n"
   }
 
-  forms = @rows.filter(row => row.is_form() and row.above == head.entry)
+  forms = @rows.filter(row => row.is_form() and row.above == top.entry)
   if not forms.is_empty() {
     text += "  Derived forms: {forms.map(row => @name(row)).join(", ")}\n"
   }
@@ -427,8 +427,8 @@ pub fn Model.output(self) -> Text {
     list += "{translation} → {sources.map(row => @place(row) + @labels(row)).join("; ")}\n"
   }
 
-  heads = sorted.filter(row => row.number.is_empty())
-  heads.map(row => @entry(row) + @see_also(row, heads)).join("\n")
+  tops = sorted.filter(row => row.number.is_empty())
+  tops.map(row => @entry(row) + @see_also(row, tops)).join("\n")
     + if list == "" { "" } else { "\nReverse word list\n-----------------\n" + list }
 }
 

@@ -2,7 +2,7 @@
 import ./definitions { Part, Reference }
 import ./mistakes { Mistake }
 
-// Sense 2.1 is [2, 1]. The headword's own line counts as a sense above all the others, and is [].
+// Sense 2.1 is [2, 1]. An entry's first line counts as its top sense, above the others, and is [].
 pub type SenseNumber = List<Int>
 
 pub data Sense { line: Int, labels: List<Text>, parts: List<Part> }
@@ -18,7 +18,7 @@ pub type Outline {
   pub readonly inherited: Set<Text>,  // These are from a form's headword or a phrase's owner.
   latest: SenseNumber,
 }
-  // Every sense has all the senses above it, up to the headword's line.
+  // Every sense has all the senses above it, up to the top one.
   claim @senses.has([]) and @senses.has(@latest)
   claim every number, _ in @senses {
     every depth in 0..number.size { @senses.has(number[..depth]) }
@@ -33,12 +33,12 @@ pub type Outline {
     }
   }
 
-pub fn Outline.new(take inherited: Set<Text>, take head: Sense) -> Outline {
+pub fn Outline.new(take inherited: Set<Text>, take top: Sense) -> Outline {
   claim every number: SenseNumber { result.senses.has(number) == number.is_empty() }
-  claim result.senses[[]] == old head and identical(result.inherited, old inherited)
+  claim result.senses[[]] == old top and identical(result.inherited, old inherited)
 
   var senses = Map<SenseNumber, Sense>()
-  senses[[]] = head
+  senses[[]] = top
   Outline { senses, inherited, latest: [] }
 }
 

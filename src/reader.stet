@@ -4,11 +4,10 @@
 part drafts, lost_indents, nesting, scope, scope_proofs
 
 import unicode
-import unicode
 import ./comments { comment_problems, content_lines, content_symbols }
 import ./definitions { read_definition }
 import ./encoding { encoding_problem, without_invisibles }
-import ./entries { Entry, Head }
+import ./entries { Entry, Opening }
 import ./labels { read_labels }
 import ./lines { Line }
 import ./mistakes { Mistake, Problem }
@@ -16,7 +15,7 @@ import ./names { Name }
 import ./outlines { Outline, Sense, SenseNumber, is_next, read_number }
 import ./spellings { read_form_name, read_name, split_spelling }
 import ./symbols { Symbol, past, split_before }
-import ./tildes { Headword }
+import ./tildes { TildeText }
 
 pub data Reading { entries: List<Entry> = [], problems: List<Problem> = [] }
 
@@ -100,11 +99,11 @@ fn read_block(lines: [Line], start: Int, end: Int) -> List<Entry> {
     every at in start..end { is_well_placed(lines, at) and is_linked(result, lines, at) }
   }
 
-  main = read_main(lines[start], lines[..start]) catch mistake {
+  headword = read_headword(lines[start], lines[..start]) catch mistake {
     fail lines[start].problem(mistake)
   }
 
-  var block = Block { drafts: [main], word: 0 }
+  var block = Block { drafts: [headword], word: 0 }
   var nesting = Nesting { start, word: start, latest: start }
   proof headword_begins_block(block, nesting, lines, start)
   for at in start + 1..end {

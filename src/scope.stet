@@ -3,13 +3,13 @@
 part of reader
 
 // The nearest line that isn't indented, which may be this one.
-spec fn main_line(lines: [Line], at: Int) -> Line fails Mistake {
+spec fn headword_line_at(lines: [Line], at: Int) -> Line fails Mistake {
   if not 0 <= at < lines.size { fail :no_headword_yet }
   lines[..at + 1].last_where(line => not line.is_indented()) else fail :no_headword_yet
 }
 
 // The nearest line that's a headword's or a derived form's, which may be this one.
-spec fn head_line(lines: [Line], at: Int) -> Line fails Mistake {
+spec fn word_line_at(lines: [Line], at: Int) -> Line fails Mistake {
   if not 0 <= at < lines.size { fail :no_headword_yet }
   lines[..at + 1].last_where(line => not line.is_indented() or line.is_derived_form())
     else fail :no_headword_yet
@@ -45,9 +45,9 @@ spec fn is_well_placed(lines: [Line], at: Int) -> Bool {
 // A sense goes to a derived form only if it's indented beneath that form.
 spec fn is_beneath_its_form(lines: [Line], at: Int) -> Bool {
   opaque
-  head_line(lines, at) returns head
-    and if head.is_indented() and not lines[at].is_derived_form() {
-      lines[at].indent() > head.indent()
+  word_line_at(lines, at) returns word_line
+    and if word_line.is_indented() and not lines[at].is_derived_form() {
+      lines[at].indent() > word_line.indent()
     }
 }
 
@@ -80,55 +80,55 @@ spec fn has_no_form(lines: [Line], start: Int, end: Int) -> Bool {
   0 <= start and end <= lines.size and every at in start..end { not lines[at].is_derived_form() }
 }
 
-// A derived form is spelled from the main headword, and never from another form. A phrase doesn't
+// A derived form is spelled from the headword, and never from another form. A phrase doesn't
 // change what's in scope, and its own lines take the word that's in scope on its owner's.
-spec fn word_in_scope(lines: [Line], at: Int) -> (Name, Headword) fails Mistake {
+spec fn word_in_scope(lines: [Line], at: Int) -> (Name, TildeText) fails Mistake {
   opaque
-  main = main_word(main_line(lines, at))
-  head = head_line(lines, at)
-  if head.is_indented() { form_word(main.1, head) } else { main }
+  headword = headword_of(headword_line_at(lines, at))
+  word_line = word_line_at(lines, at)
+  if word_line.is_indented() { form_of(headword.1, word_line) } else { headword }
 }
 
-spec fn main_word(line: Line) -> (Name, Headword) fails Mistake {
+spec fn headword_of(line: Line) -> (Name, TildeText) fails Mistake {
   read_name(split_before(content_symbols(line, 0), ['[', ':']).0)
 }
 
-spec fn form_word(main: Headword, line: Line) -> (Name, Headword) fails Mistake {
-  read_form_name(main, split_before(content_symbols(line, 1), ['[', ':']).0)
+spec fn form_of(headword: TildeText, line: Line) -> (Name, TildeText) fails Mistake {
+  read_form_name(headword, split_before(content_symbols(line, 1), ['[', ':']).0)
 }
 
-spec fn phrase_name(word: Headword, line: Line) -> Name fails Mistake {
+spec fn phrase_name(word: TildeText, line: Line) -> Name fails Mistake {
   read_name(word.expand(split_before(content_symbols(line, 1), ['[', ':']).0)).0
 }
 
-spec fn owning_word(lines: [Line], star: Int) -> (Name, Headword) fails Mistake {
+spec fn owning_word(lines: [Line], star: Int) -> (Name, TildeText) fails Mistake {
   word_in_scope(lines, owner_at(lines, star) else fail :no_headword_yet)
 }
 
 // The word gives each tilde its meaning, and is implied in a reference like `<#2>`.
-spec fn head_of(line: Line, skipped: Int, word: (Name, Headword)) -> Head fails Mistake {
-  read_head(
+spec fn opening_of(line: Line, skipped: Int, word: (Name, TildeText)) -> Opening fails Mistake {
+  read_opening(
     line.number,
     word.0,
     word.1.expand(split_before(content_symbols(line, skipped), ['[', ':']).1),
   )
 }
 
-spec fn numbered_sense(line: Line, word: Headword, implied: Name?) -> Sense fails Mistake {
+spec fn numbered_sense(line: Line, word: TildeText, implied: Name?) -> Sense fails Mistake {
   (labels, rest) = read_labels(word.expand(content_symbols(line, line.first_word().size)))
   definition = if rest.first() is some(:typed(':')) { rest[1..] } else { rest }
   Sense { line: line.number, labels: labels.own, parts: read_definition(definition, implied) }
 }
 
-// A derived form inherits the labels on its main headword's line, less those that it drops. A
+// A derived form inherits the labels on its headword's line, less those that it drops. A
 // headword inherits none.
 spec fn inherited_labels(lines: [Line], at: Int) -> List<Text> fails Mistake {
   opaque
-  main = main_line(lines, at)
-  head = head_line(lines, at)
-  if not head.is_indented() { return [] }
-  dropped = head_of(head, 1, form_word(main_word(main).1, head)).dropped
-  without(head_of(main, 0, main_word(main)).sense.labels, dropped)
+  headword_line = headword_line_at(lines, at)
+  word_line = word_line_at(lines, at)
+  if not word_line.is_indented() { return [] }
+  dropped = opening_of(word_line, 1, form_of(headword_of(headword_line).1, word_line)).dropped
+  without(opening_of(headword_line, 0, headword_of(headword_line)).sense.labels, dropped)
 }
 
 spec fn without(labels: [Text], dropped: [Text]) -> List<Text> {
@@ -151,9 +151,9 @@ spec fn meaning(lines: [Line], at: Int) -> Meaning fails Mistake {
   word = word_in_scope(lines, at)
   line = lines[at]
   if not line.is_indented() {
-    Meaning { name: word.0, number: [], sense: head_of(line, 0, word).sense }
+    Meaning { name: word.0, number: [], sense: opening_of(line, 0, word).sense }
   } else if line.is_derived_form() {
-    Meaning { name: word.0, number: [], sense: head_of(line, 1, word).sense }
+    Meaning { name: word.0, number: [], sense: opening_of(line, 1, word).sense }
   } else {
     number = read_number(line.first_word()) else fail :not_a_sense
     Meaning { name: word.0, number, sense: numbered_sense(line, word.1, word.0) }
@@ -162,11 +162,11 @@ spec fn meaning(lines: [Line], at: Int) -> Meaning fails Mistake {
 
 // A tilde means the owner's word throughout a phrase, but that word is implied only on its `*`
 // line.
-spec fn phrase_meaning(star: Line, line: Line, is_first: Bool, word: (Name, Headword)) -> Meaning
+spec fn phrase_meaning(star: Line, line: Line, is_first: Bool, word: (Name, TildeText)) -> Meaning
     fails Mistake {
   name = phrase_name(word.1, star)
   if is_first {
-    return Meaning { name, number: [], sense: head_of(line, 1, word).sense }
+    return Meaning { name, number: [], sense: opening_of(line, 1, word).sense }
   }
 
   number = read_number(line.first_word()) else fail :not_a_sense
@@ -199,8 +199,8 @@ spec fn are_linked(owner: Entry, phrase: Entry, lines: [Line], star: Int) -> Boo
     and has_line(owner, lines, above)
     and meaning(lines, above) returns meant
     and word_in_scope(lines, above) returns word
-    and head_of(lines[star], 1, word) returns head
-    and owner.owns(meant.number, phrase, head.dropped)
+    and opening_of(lines[star], 1, word) returns opening
+    and owner.owns(meant.number, phrase, opening.dropped)
 }
 
 spec fn has_only_its_lines(entry: Entry, lines: [Line]) -> Bool {
@@ -234,20 +234,20 @@ spec fn is_written_beneath(name: Name, number: [Int], phrase: Name, lines: [Line
 
 // The rest say what reading one line does to the drafts.
 
-spec fn Draft.word(self) -> (Name, Headword) { (@entry.name, @headword) }
+spec fn Draft.word(self) -> (Name, TildeText) { (@entry.name, @tilde) }
 
-spec fn Draft.has_only(self, head: Sense) -> Bool {
-  @entry.outline.senses.get([]) == head
+spec fn Draft.has_only(self, top: Sense) -> Bool {
+  @entry.outline.senses.get([]) == top
     and @entry.phrases is none
     and every number, _ in @entry.outline.senses { number.is_empty() }
 }
 
 spec fn begins_headword(draft: Draft, line: Line) -> Bool {
   not line.is_indented()
-    and main_word(line) returns word
+    and headword_of(line) returns word
     and word == draft.word()
-    and head_of(line, 0, word) returns head
-    and draft.has_only(head.sense)
+    and opening_of(line, 0, word) returns opening
+    and draft.has_only(opening.sense)
     and draft.entry.owner is none
     and inherits(draft.entry, [])
 }
@@ -257,13 +257,13 @@ spec fn begins_form(before: Draft, after: Draft, form: Draft, line: Line) -> Boo
     ..before,
     entry: Entry { ..before.entry, derived: after.entry.derived },
   })
-    and form_word(before.headword, line) returns word
+    and form_of(before.tilde, line) returns word
     and word == form.word()
-    and head_of(line, 1, word) returns head
-    and form.has_only(head.sense)
+    and opening_of(line, 1, word) returns opening
+    and form.has_only(opening.sense)
     and form.entry.owner is none
-    and if inherits(before.entry, []) and before.entry.outline.senses.get([]) is some(main) {
-      inherits(form.entry, without(main.labels, head.dropped))
+    and if inherits(before.entry, []) and before.entry.outline.senses.get([]) is some(top) {
+      inherits(form.entry, without(top.labels, opening.dropped))
     }
 }
 
@@ -278,11 +278,11 @@ spec fn begins_phrase(
     ..before,
     entry: Entry { ..before.entry, phrases: after.entry.phrases },
   })
-    and phrase_name(before.headword, line) returns name
-    and phrase.word() == (name, before.headword)
-    and head_of(line, 1, before.word()) returns head
-    and phrase.has_only(head.sense)
-    and after.entry.owns(number, phrase.entry, head.dropped)
+    and phrase_name(before.tilde, line) returns name
+    and phrase.word() == (name, before.tilde)
+    and opening_of(line, 1, before.word()) returns opening
+    and phrase.has_only(opening.sense)
+    and after.entry.owns(number, phrase.entry, opening.dropped)
     and after.entry.phrases_of(number) == before.entry.phrases_of(number) + [name]
     and every other: SenseNumber {
       other == number or after.entry.phrases_of(other) == before.entry.phrases_of(other)
@@ -290,12 +290,12 @@ spec fn begins_phrase(
 }
 
 spec fn Draft.sense_of(self, line: Line) -> Sense fails Mistake {
-  if @entry.owner is none { return numbered_sense(line, @headword, @entry.name) }
-  numbered_sense(line, @headword, none)
+  if @entry.owner is none { return numbered_sense(line, @tilde, @entry.name) }
+  numbered_sense(line, @tilde, none)
 }
 
 spec fn adds_sense(before: Draft, after: Draft, line: Line) -> Bool {
-  after.headword == before.headword
+  after.tilde == before.tilde
     and read_number(line.first_word()) is some(number)
     and before.sense_of(line) returns sense
     and gains(before.entry, after.entry, number, sense)

@@ -202,12 +202,12 @@ proof fn line_keeps_scope(draft: Draft, lines: [Line], at: Int) {
   require is_word_draft(draft, lines, at - 1)
   claim is_word_draft(draft, lines, at)
 
-  prove if main_line(lines, at - 1) returns above {
-    main_line(lines, at) returns line and identical(line, above)
+  prove if headword_line_at(lines, at - 1) returns above {
+    headword_line_at(lines, at) returns line and identical(line, above)
   }
 
-  prove if head_line(lines, at - 1) returns above {
-    head_line(lines, at) returns line and identical(line, above)
+  prove if word_line_at(lines, at - 1) returns above {
+    word_line_at(lines, at) returns line and identical(line, above)
   }
 }
 
@@ -239,7 +239,7 @@ proof fn earlier_lines_stay(
 
 proof fn new_draft_has_only_its_line(draft: Draft, lines: [Line], at: Int) {
   require 0 <= at < lines.size and has_line(draft.entry, lines, at)
-  require draft.entry.outline.senses.get([]) is some(head) and draft.has_only(head)
+  require draft.entry.outline.senses.get([]) is some(top) and draft.has_only(top)
   claim has_only_its_lines(draft.entry, lines)
 }
 
@@ -269,16 +269,16 @@ proof fn form_is_read(before: Block, after: Block, lines: [Line], start: Int, at
   form = after.drafts[after.word]
   phrase_follows(lines, start)
   phrase_follows(lines, at)
-  prove main_line(lines, start) returns line and identical(line, lines[start])
-  prove head_line(lines, start) returns line and identical(line, lines[start])
-  prove main_line(lines, at) returns line and identical(line, lines[start])
-  prove head_line(lines, at) returns line and identical(line, lines[at])
+  prove headword_line_at(lines, start) returns line and identical(line, lines[start])
+  prove word_line_at(lines, start) returns line and identical(line, lines[start])
+  prove headword_line_at(lines, at) returns line and identical(line, lines[start])
+  prove word_line_at(lines, at) returns line and identical(line, lines[at])
   prove is_word_draft(before.drafts[0], lines, start)
     and has_line(before.drafts[0].entry, lines, start)
-  prove main_word(lines[start]) returns word and word == before.drafts[0].word()
+  prove headword_of(lines[start]) returns word and word == before.drafts[0].word()
   prove inherits(before.drafts[0].entry, [])
-  prove head_of(lines[start], 0, before.drafts[0].word()) returns head
-    and before.drafts[0].entry.outline.senses.get([]) == head.sense
+  prove opening_of(lines[start], 0, before.drafts[0].word()) returns opening
+    and before.drafts[0].entry.outline.senses.get([]) == opening.sense
   prove is_word_draft(form, lines, at)
   prove has_line(form.entry, lines, at)
   new_draft_has_only_its_line(form, lines, at)
@@ -303,16 +303,16 @@ proof fn sense_is_kept(before: Draft, after: Draft, lines: [Line], at: Int) {
   number = read_number(lines[at].first_word()) else return
   if phrase_at(lines, at) is some(star) {
     prove before.entry.owner is not none
-    prove numbered_sense(lines[at], before.headword, none) returns sense
+    prove numbered_sense(lines[at], before.tilde, none) returns sense
       and after.entry.outline.senses.get(number) == sense
-    prove owning_word(lines, star) returns word and identical(word.1, before.headword)
+    prove owning_word(lines, star) returns word and identical(word.1, before.tilde)
     prove meaning(lines, at) returns meant and after.entry.outline.senses.get(number) == meant.sense
   } else {
     prove before.entry.owner is none
-    prove numbered_sense(lines[at], before.headword, before.entry.name) returns sense
+    prove numbered_sense(lines[at], before.tilde, before.entry.name) returns sense
       and after.entry.outline.senses.get(number) == sense
     prove word_in_scope(lines, at) returns word
-      and identical(word.1, before.headword)
+      and identical(word.1, before.tilde)
       and identical(word.0, before.entry.name)
     prove meaning(lines, at) returns meant and after.entry.outline.senses.get(number) == meant.sense
   }

@@ -3,7 +3,7 @@ import unicode
 import ./mistakes { Mistake }
 import ./names { Name, split_homograph }
 import ./symbols { Symbol, split_before, trim, with_plain_spaces }
-import ./tildes { Headword, read_headword }
+import ./tildes { TildeText, split_at_bar }
 
 // Splits a headword's, a form's or a phrase's line before its labels or its definition.
 pub fn split_spelling(symbols: [Symbol]) -> ([Symbol], [Symbol]) {
@@ -20,13 +20,13 @@ fn cuts_number(written: [Symbol], rest: [Symbol]) -> Bool {
     and not written.has(:typed('^'))
 }
 
-pub fn read_name(written: [Symbol]) -> (Name, Headword) {
+pub fn read_name(written: [Symbol]) -> (Name, TildeText) {
   (word, homograph) = split_homograph(written)
-  headword = read_headword(with_plain_spaces(word))
-  (Name { spelling: unicode.nfc(headword.spelling()), homograph }, headword)
+  tilde = split_at_bar(with_plain_spaces(word))
+  (Name { spelling: unicode.nfc(tilde.spelling()), homograph }, tilde)
 }
 
-pub fn read_form_name(main: Headword, written: [Symbol]) -> (Name, Headword) {
+pub fn read_form_name(headword: TildeText, written: [Symbol]) -> (Name, TildeText) {
   (word, homograph) = split_before(written, ['^'])
-  read_name(main.expand_form(trim(word)) + main.expand(homograph))
+  read_name(headword.expand_form(trim(word)) + headword.expand(homograph))
 }

@@ -3,11 +3,11 @@ import unicode
 import ./mistakes { Mistake }
 import ./symbols { Symbol, characters, is_combining, past, spells, up_to }
 
-// The word that's in scope. Without a bar, all of it is the stem.
-pub data Headword { stem: List<Char>, ending: List<Char> }
+// A headword's or a derived form's spelling, split at its bar. With no bar, all of it is the stem.
+pub data TildeText { stem: List<Char>, ending: List<Char> }
 
-// Reads a headword such as `navigat|e`.
-pub fn read_headword(written: [Symbol]) -> Headword {
+// Reads a spelling such as `navigat|e`.
+pub fn split_at_bar(written: [Symbol]) -> TildeText {
   // The stem is exactly what's before the bar, and the ending is what's after it.
   claim if succeeds {
     if written.find(:typed('|')) is some(bar) {
@@ -18,7 +18,7 @@ pub fn read_headword(written: [Symbol]) -> Headword {
   }
 
   if written.is_empty() { fail Mistake.empty_headword }
-  bar = written.find(:typed('|')) else return Headword { stem: characters(written), ending: [] }
+  bar = written.find(:typed('|')) else return TildeText { stem: characters(written), ending: [] }
 
   stem = written[..bar]
   ending = written[bar + 1..]
@@ -26,13 +26,13 @@ pub fn read_headword(written: [Symbol]) -> Headword {
     fail Mistake.misplaced_bar
   }
 
-  Headword { stem: characters(stem), ending: characters(ending) }
+  TildeText { stem: characters(stem), ending: characters(ending) }
 }
 
-pub fn Headword.spelling(self) -> Text { Text.from_chars(@stem + @ending) }
+pub fn TildeText.spelling(self) -> Text { Text.from_chars(@stem + @ending) }
 
-// Replaces each tilde. What goes in is literal, so a headword can't bring notation into the line.
-pub fn Headword.expand(self, line: [Symbol]) -> List<Symbol> {
+// Replaces each tilde. What goes in is literal, so a spelling can't bring notation into the line.
+pub fn TildeText.expand(self, line: [Symbol]) -> List<Symbol> {
   claim result == range_list(0, line.size).flat_map(at => meaning(self, line, at))
 
   // No tilde is left, and no notation appears that wasn't in the line.
@@ -53,7 +53,7 @@ pub fn Headword.expand(self, line: [Symbol]) -> List<Symbol> {
 }
 
 // Expands a derived form's spelling. Under `navigat|e`, `circum~` becomes `circumnavigat|e`.
-pub fn Headword.expand_form(self, word: [Symbol]) -> List<Symbol> {
+pub fn TildeText.expand_form(self, word: [Symbol]) -> List<Symbol> {
   // A form that ends in a tilde and has no bar gets one before the headword's ending, if there is
   // one. Nothing else is added or lost.
   claim if word.last() is some(:tilde | :double_tilde)
@@ -76,13 +76,13 @@ pub fn Headword.expand_form(self, word: [Symbol]) -> List<Symbol> {
 }
 
 // What the symbol at a position stands for.
-spec fn meaning(headword: Headword, line: [Symbol], at: Int) -> [Symbol] {
+spec fn meaning(tilde: TildeText, line: [Symbol], at: Int) -> [Symbol] {
   symbol = line.get(at) else return []
   if symbol is :typed(_) | :literal(_) { return [symbol] }
 
-  stem = headword.stem.map(char => Symbol.literal(char))
+  stem = tilde.stem.map(char => Symbol.literal(char))
   is_derived = symbol is :tilde and begins_ending(line[at + 1..])
-  if is_derived { stem } else { stem + headword.ending.map(char => Symbol.literal(char)) }
+  if is_derived { stem } else { stem + tilde.ending.map(char => Symbol.literal(char)) }
 }
 
 // A bar counts, for a derived form such as `~|ion` that keeps its headword's stem. A joiner only

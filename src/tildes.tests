@@ -1,7 +1,7 @@
 import ./symbols { plain_text, scan }
 
 fn expanded(headword: Str, line: Str) -> Text {
-  plain_text(read_headword(scan(headword)).expand(scan(line)))
+  plain_text(split_at_bar(scan(headword)).expand(scan(line)))
 }
 
 test "a tilde by itself is the whole headword" {
@@ -31,8 +31,8 @@ test "a headword's own marks stay ordinary characters" {
 }
 
 test "a bar needs a stem and an ending" {
-  expect read_headword(scan(each("|a", "a|", "a|b|c", "lee |shore"))) fails :misplaced_bar
-  expect read_headword([]) fails :empty_headword
+  expect split_at_bar(scan(each("|a", "a|", "a|b|c", "lee |shore"))) fails :misplaced_bar
+  expect split_at_bar([]) fails :empty_headword
 }
 
 test "an ending can begin with a vowel sign" { expect expanded("लड़क|ा", "~ी") == "लड़की" }
