@@ -13,7 +13,7 @@ fn read_headword(line: Line, above: [Line]) -> Draft {
 
   symbols = content_symbols(line, 0)
   (written, rest) = split_spelling(symbols)
-  (name, tilde) = read_name(written)
+  Word { name, tilde } = read_word(written)
   opening = read_opening(line.number, name, tilde.expand(rest))
   if not opening.dropped.is_empty() { fail Mistake.misplaced_drop }
   Draft { entry: Entry(name, opening.sense), tilde }
@@ -27,7 +27,7 @@ fn Draft.read_derived_form(edit self, line: Line) -> Draft {
 
   symbols = content_symbols(line, "+".size)
   (written, rest) = split_spelling(symbols)
-  (name, tilde) = read_form_name(@tilde, written)
+  Word { name, tilde } = read_derived_word(@tilde, written)
   opening = read_opening(line.number, name, tilde.expand(rest))
   spec taken = opening
   entry = @entry.derive(name, opening)
@@ -55,7 +55,7 @@ fn Draft.read_phrase(edit self, line: Line, number: [Int]) -> Draft {
   symbols = content_symbols(line, "*".size)
   (written, rest) = split_spelling(symbols)
   if written.has(:typed('|')) { fail Mistake.bar_in_phrase }
-  (name, _) = read_name(@tilde.expand(written))
+  Word { name, .. } = read_word(@tilde.expand(written))
   opening = read_opening(line.number, @entry.name, @tilde.expand(rest))
   Draft { entry: @entry.add_phrase(number, name, opening), tilde: @tilde }
 }

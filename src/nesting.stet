@@ -6,8 +6,8 @@ type Role = form | sense | phrase(owner: Int) | phrase_sense
 
 // What's known from the lines so far.
 type Nesting {
-  start: Int,  // This is the headword.
-  word: Int,  // This is the headword, or its latest derived form.
+  start: Int,  // This is the headword's line.
+  word_line: Int,  // This is that line, or its latest derived form's.
   latest: Int,  // This is the last line outside any phrase.
   margin: Int? = none,  // This is the leftmost line that a derived form may not be indented past.
   phrase: Int? = none,  // This is the `*` line of the phrase that hasn't ended yet.
@@ -37,11 +37,11 @@ fn Nesting.place(edit self, lines: [Line], at: Int) -> Role {
 
   @latest = at
   if line.is_derived_form() {
-    @word = at
+    @word_line = at
     return :form
   }
 
-  if lines[@word].is_indented() and line.indent() <= lines[@word].indent() {
+  if lines[@word_line].is_indented() and line.indent() <= lines[@word_line].indent() {
     // `Draft.add_sense` checks this too, but won't see this line. Without a number it isn't a
     // sense at all, so advice on where to move it would mislead.
     if read_number(line.first_word()) is none { fail Mistake.not_a_sense }
@@ -77,7 +77,7 @@ fn next_phrase(lines: [Line], at: Int, above: Int?) -> Int? {
 }
 
 fn Nesting.find_owner(self, lines: [Line], at: Int) -> Int {
-  proved require is_block(lines, @start, at + 1) and is_word(@word, lines, @start, at)
+  proved require is_block(lines, @start, at + 1) and is_word_line(@word_line, lines, @start, at)
   proved require are_owners(@owners, lines, @start, at)
   claim if succeeds { owner_at(lines, at) == result and can_own(lines, result, at) }
 
@@ -94,7 +94,7 @@ fn Nesting.find_owner(self, lines: [Line], at: Int) -> Int {
 
   if @owners.has(owner) { fail Mistake.nested_phrase }
   is_still_open =
-    @word <= owner and lines[@latest].sense_number().starts_with(lines[owner].sense_number())
+    @word_line <= owner and lines[@latest].sense_number().starts_with(lines[owner].sense_number())
   if lines[owner].is_indented() and not is_still_open {
     fail Mistake.parted_phrase(lines[owner].number)
   }

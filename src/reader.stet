@@ -13,15 +13,17 @@ import ./lines { Line }
 import ./mistakes { Mistake, Problem }
 import ./names { Name }
 import ./outlines { Outline, Sense, SenseNumber, is_next, read_number }
-import ./spellings { read_form_name, read_name, split_spelling }
+import ./spellings { Word, read_derived_word, read_word, split_spelling }
 import ./symbols { Symbol, past, split_before }
 import ./tildes { TildeText }
 
 pub data Reading { entries: List<Entry> = [], problems: List<Problem> = [] }
 
-// The entries under one headword, in the order that they begin. `word` is the position of the
-// headword's, which is first, or of its latest derived form's.
-type Block { drafts: List<Draft>, word: Int }
+// A headword's line and the indented lines beneath it, as they've been read so far.
+type Block {
+  drafts: List<Draft>,  // These are in the order that they begin, so the headword's is first.
+  word_draft: Int,  // This is where the word in scope is: the headword, or its latest derived form.
+}
 
 // Reports only the first mistake in each entry, since those after it often follow from it.
 pub fn read(input: [u8]) -> Reading {
@@ -103,8 +105,8 @@ fn read_block(lines: [Line], start: Int, end: Int) -> List<Entry> {
     fail lines[start].problem(mistake)
   }
 
-  var block = Block { drafts: [headword], word: 0 }
-  var nesting = Nesting { start, word: start, latest: start }
+  var block = Block { drafts: [headword], word_draft: 0 }
+  var nesting = Nesting { start, word_line: start, latest: start }
   proof headword_begins_block(block, nesting, lines, start)
   for at in start + 1..end {
     // The lines so far are kept and well placed, and the state is what looking back would find.
@@ -135,20 +137,20 @@ fn Block.read_indented(edit self, lines: [Line], start: Int, at: Int, role: Role
   match role {
     :form => {
       form = @drafts[0].read_derived_form(line)
-      @word = @drafts.size
+      @word_draft = @drafts.size
       @drafts.push(form)
       proof form_is_read(old self, self, lines, start, at)
     }
     :sense => {
-      @drafts[@word].add_sense(line)
-      proof sense_is_read(old self, self, lines, start, at, @word)
+      @drafts[@word_draft].add_sense(line)
+      proof sense_is_read(old self, self, lines, start, at, @word_draft)
     }
     :phrase(owner) => {
-      word = if lines[owner].is_indented() { @word } else { 0 }
+      owner_draft = if lines[owner].is_indented() { @word_draft } else { 0 }
       number = lines[owner].sense_number()
-      phrase = @drafts[word].read_phrase(line, number)
+      phrase = @drafts[owner_draft].read_phrase(line, number)
       @drafts.push(phrase)
-      proof phrase_is_read(old self, self, lines, start, at, owner, number, word)
+      proof phrase_is_read(old self, self, lines, start, at, owner, number, owner_draft)
     }
     :phrase_sense => {
       last = @drafts.size - 1

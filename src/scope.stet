@@ -82,40 +82,40 @@ spec fn has_no_form(lines: [Line], start: Int, end: Int) -> Bool {
 
 // A derived form is spelled from the headword, and never from another form. A phrase doesn't
 // change what's in scope, and its own lines take the word that's in scope on its owner's.
-spec fn word_in_scope(lines: [Line], at: Int) -> (Name, TildeText) fails Mistake {
+spec fn word_in_scope(lines: [Line], at: Int) -> Word fails Mistake {
   opaque
   headword = headword_of(headword_line_at(lines, at))
   word_line = word_line_at(lines, at)
-  if word_line.is_indented() { form_of(headword.1, word_line) } else { headword }
+  if word_line.is_indented() { form_of(headword.tilde, word_line) } else { headword }
 }
 
-spec fn headword_of(line: Line) -> (Name, TildeText) fails Mistake {
-  read_name(split_before(content_symbols(line, 0), ['[', ':']).0)
+spec fn headword_of(line: Line) -> Word fails Mistake {
+  read_word(split_before(content_symbols(line, 0), ['[', ':']).0)
 }
 
-spec fn form_of(headword: TildeText, line: Line) -> (Name, TildeText) fails Mistake {
-  read_form_name(headword, split_before(content_symbols(line, 1), ['[', ':']).0)
+spec fn form_of(headword: TildeText, line: Line) -> Word fails Mistake {
+  read_derived_word(headword, split_before(content_symbols(line, 1), ['[', ':']).0)
 }
 
-spec fn phrase_name(word: TildeText, line: Line) -> Name fails Mistake {
-  read_name(word.expand(split_before(content_symbols(line, 1), ['[', ':']).0)).0
+spec fn phrase_name(tilde: TildeText, line: Line) -> Name fails Mistake {
+  read_word(tilde.expand(split_before(content_symbols(line, 1), ['[', ':']).0)).name
 }
 
-spec fn owning_word(lines: [Line], star: Int) -> (Name, TildeText) fails Mistake {
+spec fn owning_word(lines: [Line], star: Int) -> Word fails Mistake {
   word_in_scope(lines, owner_at(lines, star) else fail :no_headword_yet)
 }
 
 // The word gives each tilde its meaning, and is implied in a reference like `<#2>`.
-spec fn opening_of(line: Line, skipped: Int, word: (Name, TildeText)) -> Opening fails Mistake {
+spec fn opening_of(line: Line, skipped: Int, word: Word) -> Opening fails Mistake {
   read_opening(
     line.number,
-    word.0,
-    word.1.expand(split_before(content_symbols(line, skipped), ['[', ':']).1),
+    word.name,
+    word.tilde.expand(split_before(content_symbols(line, skipped), ['[', ':']).1),
   )
 }
 
-spec fn numbered_sense(line: Line, word: TildeText, implied: Name?) -> Sense fails Mistake {
-  (labels, rest) = read_labels(word.expand(content_symbols(line, line.first_word().size)))
+spec fn numbered_sense(line: Line, tilde: TildeText, implied: Name?) -> Sense fails Mistake {
+  (labels, rest) = read_labels(tilde.expand(content_symbols(line, line.first_word().size)))
   definition = if rest.first() is some(:typed(':')) { rest[1..] } else { rest }
   Sense { line: line.number, labels: labels.own, parts: read_definition(definition, implied) }
 }
@@ -127,7 +127,7 @@ spec fn inherited_labels(lines: [Line], at: Int) -> List<Text> fails Mistake {
   headword_line = headword_line_at(lines, at)
   word_line = word_line_at(lines, at)
   if not word_line.is_indented() { return [] }
-  dropped = opening_of(word_line, 1, form_of(headword_of(headword_line).1, word_line)).dropped
+  dropped = opening_of(word_line, 1, form_of(headword_of(headword_line).tilde, word_line)).dropped
   without(opening_of(headword_line, 0, headword_of(headword_line)).sense.labels, dropped)
 }
 
@@ -151,26 +151,26 @@ spec fn meaning(lines: [Line], at: Int) -> Meaning fails Mistake {
   word = word_in_scope(lines, at)
   line = lines[at]
   if not line.is_indented() {
-    Meaning { name: word.0, number: [], sense: opening_of(line, 0, word).sense }
+    Meaning { name: word.name, number: [], sense: opening_of(line, 0, word).sense }
   } else if line.is_derived_form() {
-    Meaning { name: word.0, number: [], sense: opening_of(line, 1, word).sense }
+    Meaning { name: word.name, number: [], sense: opening_of(line, 1, word).sense }
   } else {
     number = read_number(line.first_word()) else fail :not_a_sense
-    Meaning { name: word.0, number, sense: numbered_sense(line, word.1, word.0) }
+    Meaning { name: word.name, number, sense: numbered_sense(line, word.tilde, word.name) }
   }
 }
 
 // A tilde means the owner's word throughout a phrase, but that word is implied only on its `*`
 // line.
-spec fn phrase_meaning(star: Line, line: Line, is_first: Bool, word: (Name, TildeText)) -> Meaning
+spec fn phrase_meaning(star: Line, line: Line, is_first: Bool, word: Word) -> Meaning
     fails Mistake {
-  name = phrase_name(word.1, star)
+  name = phrase_name(word.tilde, star)
   if is_first {
     return Meaning { name, number: [], sense: opening_of(line, 1, word).sense }
   }
 
   number = read_number(line.first_word()) else fail :not_a_sense
-  Meaning { name, number, sense: numbered_sense(line, word.1, none) }
+  Meaning { name, number, sense: numbered_sense(line, word.tilde, none) }
 }
 
 // The entry has the line's sense under the line's number, and inherits just what the line does.
@@ -234,7 +234,8 @@ spec fn is_written_beneath(name: Name, number: [Int], phrase: Name, lines: [Line
 
 // The rest say what reading one line does to the drafts.
 
-spec fn Draft.word(self) -> (Name, TildeText) { (@entry.name, @tilde) }
+// A phrase's draft has its own name, but its owner's tilde.
+spec fn Draft.word(self) -> Word { Word { name: @entry.name, tilde: @tilde } }
 
 spec fn Draft.has_only(self, top: Sense) -> Bool {
   @entry.outline.senses.get([]) == top
@@ -279,7 +280,7 @@ spec fn begins_phrase(
     entry: Entry { ..before.entry, phrases: after.entry.phrases },
   })
     and phrase_name(before.tilde, line) returns name
-    and phrase.word() == (name, before.tilde)
+    and phrase.word() == Word { name, tilde: before.tilde }
     and opening_of(line, 1, before.word()) returns opening
     and phrase.has_only(opening.sense)
     and after.entry.owns(number, phrase.entry, opening.dropped)

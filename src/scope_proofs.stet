@@ -11,16 +11,16 @@ spec fn is_block(lines: [Line], start: Int, end: Int) -> Bool {
 spec fn is_nesting(nesting: Nesting, lines: [Line], start: Int, end: Int) -> Bool {
   opaque
   nesting.start == start
-    and is_word(nesting.word, lines, start, end)
+    and is_word_line(nesting.word_line, lines, start, end)
     and is_margin(nesting.margin, lines, end)
     and nesting.phrase == phrase_at(lines, end - 1)
     and are_owners(nesting.owners, lines, start, end)
 }
 
-spec fn is_word(word: Int, lines: [Line], start: Int, end: Int) -> Bool {
-  0 <= start <= word < end <= lines.size
-    and (word == start or lines[word].is_derived_form())
-    and has_no_form(lines, word + 1, end)
+spec fn is_word_line(at: Int, lines: [Line], start: Int, end: Int) -> Bool {
+  0 <= start <= at < end <= lines.size
+    and (at == start or lines[at].is_derived_form())
+    and has_no_form(lines, at + 1, end)
 }
 
 spec fn is_margin(margin: Int?, lines: [Line], end: Int) -> Bool {
@@ -81,14 +81,14 @@ spec fn is_kept(drafts: [Draft], lines: [Line], at: Int) -> Bool {
 spec fn is_in_scope(block: Block, lines: [Line], start: Int, end: Int) -> Bool {
   opaque
   drafts = block.drafts
-  0 <= block.word < drafts.size
+  0 <= block.word_draft < drafts.size
     and is_word_draft(drafts[0], lines, start)
     and has_line(drafts[0].entry, lines, start)
-    and is_word_draft(drafts[block.word], lines, end - 1)
+    and is_word_draft(drafts[block.word_draft], lines, end - 1)
     and (every at in start..end {
       if phrase_at(lines, at) is none and has_no_form(lines, at + 1, end) {
-        is_word_draft(drafts[block.word], lines, at)
-          and has_line(drafts[block.word].entry, lines, at)
+        is_word_draft(drafts[block.word_draft], lines, at)
+          and has_line(drafts[block.word_draft].entry, lines, at)
       }
     })
     and if phrase_at(lines, end - 1) is some(star) {
@@ -110,8 +110,8 @@ spec fn is_phrase_draft(draft: Draft, lines: [Line], star: Int) -> Bool {
   0 <= star < lines.size
     and draft.entry.owner is not none
     and owning_word(lines, star) returns word
-    and phrase_name(word.1, lines[star]) returns name
-    and draft.word() == (name, word.1)
+    and phrase_name(word.tilde, lines[star]) returns name
+    and draft.word() == Word { name, tilde: word.tilde }
 }
 
 spec fn is_next_line(block: Block, lines: [Line], start: Int, at: Int) -> Bool {
@@ -244,9 +244,9 @@ proof fn new_draft_has_only_its_line(draft: Draft, lines: [Line], at: Int) {
 }
 
 proof fn headword_begins_block(block: Block, nesting: Nesting, lines: [Line], start: Int) {
-  require 0 <= start < lines.size and block.drafts.size == 1 and block.word == 0
+  require 0 <= start < lines.size and block.drafts.size == 1 and block.word_draft == 0
   require begins_headword(block.drafts[0], lines[start])
-  require nesting.start == start and nesting.word == start and nesting.owners.is_empty()
+  require nesting.start == start and nesting.word_line == start and nesting.owners.is_empty()
   require nesting.margin is none and nesting.phrase is none
   claim has_read(block.drafts, lines, start, start + 1)
     and is_in_scope(block, lines, start, start + 1)
@@ -261,12 +261,12 @@ proof fn headword_begins_block(block: Block, nesting: Nesting, lines: [Line], st
 
 proof fn form_is_read(before: Block, after: Block, lines: [Line], start: Int, at: Int) {
   require is_next_line(before, lines, start, at) and lines[at].is_derived_form()
-  require after.word == before.drafts.size and after.drafts.size == before.drafts.size + 1
+  require after.word_draft == before.drafts.size and after.drafts.size == before.drafts.size + 1
   require keeps_others(before.drafts, after.drafts, 0)
-  require begins_form(before.drafts[0], after.drafts[0], after.drafts[after.word], lines[at])
+  require begins_form(before.drafts[0], after.drafts[0], after.drafts[after.word_draft], lines[at])
   claim has_read(after.drafts, lines, start, at + 1) and is_in_scope(after, lines, start, at + 1)
 
-  form = after.drafts[after.word]
+  form = after.drafts[after.word_draft]
   phrase_follows(lines, start)
   phrase_follows(lines, at)
   prove headword_line_at(lines, start) returns line and identical(line, lines[start])
@@ -305,15 +305,15 @@ proof fn sense_is_kept(before: Draft, after: Draft, lines: [Line], at: Int) {
     prove before.entry.owner is not none
     prove numbered_sense(lines[at], before.tilde, none) returns sense
       and after.entry.outline.senses.get(number) == sense
-    prove owning_word(lines, star) returns word and identical(word.1, before.tilde)
+    prove owning_word(lines, star) returns word and identical(word.tilde, before.tilde)
     prove meaning(lines, at) returns meant and after.entry.outline.senses.get(number) == meant.sense
   } else {
     prove before.entry.owner is none
     prove numbered_sense(lines[at], before.tilde, before.entry.name) returns sense
       and after.entry.outline.senses.get(number) == sense
     prove word_in_scope(lines, at) returns word
-      and identical(word.1, before.tilde)
-      and identical(word.0, before.entry.name)
+      and identical(word.tilde, before.tilde)
+      and identical(word.name, before.entry.name)
     prove meaning(lines, at) returns meant and after.entry.outline.senses.get(number) == meant.sense
   }
 
@@ -345,15 +345,16 @@ proof fn sense_is_read(
   changed: Int,
 ) {
   require is_next_line(before, lines, start, at) and lines[at].is_sense()
-  require changed == if phrase_at(lines, at) is none { before.word } else { before.drafts.size - 1 }
-  require after.word == before.word and after.drafts.size == before.drafts.size
+  require changed
+    == if phrase_at(lines, at) is none { before.word_draft } else { before.drafts.size - 1 }
+  require after.word_draft == before.word_draft and after.drafts.size == before.drafts.size
   require keeps_others(before.drafts, after.drafts, changed)
   require adds_sense(before.drafts[changed], after.drafts[changed], lines[at])
   claim has_read(after.drafts, lines, start, at + 1) and is_in_scope(after, lines, start, at + 1)
 
   draft = after.drafts[changed]
   phrase_follows(lines, at)
-  line_keeps_scope(before.drafts[before.word], lines, at)
+  line_keeps_scope(before.drafts[before.word_draft], lines, at)
   earlier_lines_stay(before, after, changed, lines, start, at)
   if phrase_at(lines, at) is some(star) {
     prove is_phrase_draft(before.drafts[changed], lines, star)
@@ -376,8 +377,8 @@ proof fn phrase_is_read(
 ) {
   require is_next_line(before, lines, start, at)
   require phrase_at(lines, at) == at and owner_at(lines, at) == owner and can_own(lines, owner, at)
-  require changed == if lines[owner].is_indented() { before.word } else { 0 }
-  require after.word == before.word and after.drafts.size == before.drafts.size + 1
+  require changed == if lines[owner].is_indented() { before.word_draft } else { 0 }
+  require after.word_draft == before.word_draft and after.drafts.size == before.drafts.size + 1
   require keeps_others(before.drafts, after.drafts, changed)
   require if not lines[owner].is_indented() or lines[owner].is_derived_form() {
     number.is_empty()
@@ -397,7 +398,7 @@ proof fn phrase_is_read(
   draft = after.drafts[changed]
   phrase = after.drafts[before.drafts.size]
   phrase_follows(lines, at)
-  line_keeps_scope(before.drafts[before.word], lines, at)
+  line_keeps_scope(before.drafts[before.word_draft], lines, at)
   prove start <= owner
   prove is_word_draft(before.drafts[changed], lines, owner)
     and has_line(before.drafts[changed].entry, lines, owner)

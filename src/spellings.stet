@@ -5,6 +5,10 @@ import ./names { Name, split_homograph }
 import ./symbols { Symbol, split_before, trim, with_plain_spaces }
 import ./tildes { TildeText, split_at_bar }
 
+// A headword or a derived form, as the lines in its scope see it. A reference such as `<#2>` means
+// its name, and a tilde its text.
+pub data Word { name: Name, tilde: TildeText }
+
 // Splits a headword's, a form's or a phrase's line before its labels or its definition.
 pub fn split_spelling(symbols: [Symbol]) -> ([Symbol], [Symbol]) {
   (written, rest) = split_before(symbols, ['[', ':'])
@@ -20,13 +24,13 @@ fn cuts_number(written: [Symbol], rest: [Symbol]) -> Bool {
     and not written.has(:typed('^'))
 }
 
-pub fn read_name(written: [Symbol]) -> (Name, TildeText) {
+pub fn read_word(written: [Symbol]) -> Word {
   (word, homograph) = split_homograph(written)
   tilde = split_at_bar(with_plain_spaces(word))
-  (Name { spelling: unicode.nfc(tilde.spelling()), homograph }, tilde)
+  Word { name: Name { spelling: unicode.nfc(tilde.spelling()), homograph }, tilde }
 }
 
-pub fn read_form_name(headword: TildeText, written: [Symbol]) -> (Name, TildeText) {
+pub fn read_derived_word(headword: TildeText, written: [Symbol]) -> Word {
   (word, homograph) = split_before(written, ['^'])
-  read_name(headword.expand_form(trim(word)) + headword.expand(homograph))
+  read_word(headword.expand_form(trim(word)) + headword.expand(homograph))
 }
