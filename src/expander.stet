@@ -44,7 +44,9 @@ pub fn expand(input: [u8], only: Section? = none) -> Text {
 
 fn entries_text(glossary: Glossary, entries: [Entry]) -> Text {
   index = WordIndex(entries)
-  entries.map(entry => layout.entry_text(glossary, entry, index.phrases_for(entry.name))).join("\n")
+  entries
+    .map(entry => layout.entry_text(glossary, entry, index.phrases_for(entry.name, glossary)))
+    .join("\n")
 }
 
 fn reverse_text(glossary: Glossary, entries: [Entry]) -> Text {

@@ -55,6 +55,14 @@ pub fn Glossary.add(edit self, take entry: Entry) {
   homographs.push(entry)
 }
 
+pub fn Glossary.is_shared(self, spelling: Text) -> Bool {
+  claim result == any a in @spelled(spelling) {
+    any b in @spelled(spelling) { a.name != b.name }
+  }
+
+  @by_spelling.get(spelling) is some(homographs) and homographs.size > 1
+}
+
 // Returns the entry with exactly this name, such as a `Place` has.
 pub fn Glossary.named(self, name: Name) -> read Entry? {
   claim (result is not none) == any entry in @spelled(name.spelling) { entry.name == name }

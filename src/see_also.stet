@@ -1,13 +1,14 @@
 // The pointers that lead a reader to a phrase from its other words.
 import ./entries { Entry }
+import ./glossary { Glossary }
 import ./names { Name }
 
 // Each word has the positions in `entries` of the phrases that it leads to, in order. They aren't
-// names, since a long phrase would then be copied once for each of its words.
+// names, since a long phrase would then be copied once for each of its words. A word is here
+// even if homographs share it, though `phrases_for` gives them no phrases.
 pub type WordIndex { entries: [Entry], by_word: Map<Text, List<Int>> }
   claim every word: Text {
-    listed(@by_word, word)
-      == if is_shared(word, @entries) { [] } else { positions(word, @entries, @entries.size) }
+    listed(@by_word, word) == positions(word, @entries, @entries.size)
   }
 
 pub fn WordIndex.new(entries: [Entry]) -> WordIndex {
@@ -20,30 +21,7 @@ pub fn WordIndex.new(entries: [Entry]) -> WordIndex {
     add_position(edit by_word, other_words(entry), at)
   }
 
-  remove_shared(edit by_word, entries)
   WordIndex { entries, by_word }
-}
-
-// Nothing says which homograph a phrase has in it, so a shared spelling leads to no phrase.
-fn remove_shared(edit by_word: Map<Text, List<Int>>, entries: [Entry]) {
-  claim every word: Text {
-    by_word.get(word) == if is_shared(word, entries) { none } else { (old by_word).get(word) }
-  }
-
-  var seen = Set<Text>()
-  for at, entry in entries {
-    invariant every word: Text {
-      by_word.get(word)
-        == if is_shared(word, entries[..at]) { none } else { (old by_word).get(word) }
-    }
-
-    invariant every word: Text {
-      if by_word.has(word) { seen.has(word) == has_spelling(entries[..at], word) }
-    }
-
-    spelling = entry.name.spelling
-    if by_word.has(spelling) and not seen.add(spelling) { _ = by_word.swap_remove(spelling) }
-  }
 }
 
 fn add_position(edit by_word: Map<Text, List<Int>>, words: Set<Text>, at: Int) {
@@ -62,10 +40,11 @@ fn add_position(edit by_word: Map<Text, List<Int>>, words: Set<Text>, at: Int) {
   }
 }
 
-// Returns the phrases that this entry's "See also" line names.
-pub fn WordIndex.phrases_for(self, name: Name) -> List<Name> {
+// Returns the phrases that this entry's "See also" line names. An entry that shares its spelling
+// has none, since nothing says which homograph a phrase has in it.
+pub fn WordIndex.phrases_for(self, name: Name, glossary: Glossary) -> List<Name> {
   // It's just the other phrases that this word leads to, once each and in the entries' order.
-  claim if is_shared(name.spelling, @entries) {
+  claim if glossary.is_shared(name.spelling) {
     result.is_empty()
   } else {
     result
@@ -85,10 +64,10 @@ pub fn WordIndex.phrases_for(self, name: Name) -> List<Name> {
   }
 
   // Nor is a reader sent to a phrase whose word could be another entry.
-  claim every entry in @entries {
-    if entry.name.spelling == name.spelling and not result.is_empty() {
-      every other in @entries {
-        other.name.spelling != name.spelling or other.name == entry.name
+  claim every entry: Entry {
+    if glossary.has(entry) and entry.name.spelling == name.spelling and not result.is_empty() {
+      every other: Entry {
+        if glossary.has(other) and other.name.spelling == name.spelling { other.name == entry.name }
       }
     }
   }
@@ -101,19 +80,12 @@ pub fn WordIndex.phrases_for(self, name: Name) -> List<Name> {
     parts_stand_alone(entry.name.spelling.char_list())
   }
 
-  @phrases_with(name.spelling).filter(phrase => phrase != name)
-}
-
-fn WordIndex.phrases_with(self, word: Text) -> List<Name> {
-  claim if is_shared(word, @entries) {
-    result.is_empty()
-  } else {
-    result == @entries.filter(entry => leads_to(word, entry)).map(entry => entry.name)
-  }
-
-  proof positions_pick_phrases(word, @entries, @entries.size)
-  found = @by_word.get(word) else return []
-  found.map(at => @entries[at].name)
+  proof positions_pick_phrases(name.spelling, @entries, @entries.size)
+  found = @by_word.get(name.spelling) else return []
+  if glossary.is_shared(name.spelling) { return [] }
+  phrases = found.map(at => @entries[at].name)
+  prove phrases == @entries.filter(entry => leads_to(name.spelling, entry)).map(entry => entry.name)
+  phrases.filter(phrase => phrase != name)
 }
 
 // Returns a phrase's words, less the one that it was written under. Any other entry has none.
@@ -137,6 +109,8 @@ fn split_words(spelling: Text) -> List<Text> {
   parts.map(part => text_of(part))
 }
 
+// This is a function only so that it can have a claim. The proof of `split_words` needs to know,
+// for each part, that texts with the same characters are equal.
 fn text_of(chars: [Char]) -> Text {
   claim every word: Text { (result == word) == (chars == word.char_list()) } by {
     utf8_back(result, word)
@@ -146,16 +120,6 @@ fn text_of(chars: [Char]) -> Text {
 }
 
 // The rest is only for the claims.
-
-spec fn is_shared(word: Text, entries: [Entry]) -> Bool {
-  any at, entry in entries {
-    entry.name.spelling == word and has_spelling(entries[..at], word)
-  }
-}
-
-spec fn has_spelling(entries: [Entry], word: Text) -> Bool {
-  any entry in entries { entry.name.spelling == word }
-}
 
 spec fn leads_to(word: Text, phrase: Entry) -> Bool {
   phrase.owner is some(owner)
