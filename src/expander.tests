@@ -1,10 +1,5 @@
-fn problems(input: Str) -> List<Text> {
-  _ = expand(input) catch rejected {
-    return rejected.problems.map(problem => "{problem.line}: {problem.mistake.message()}")
-  }
-
-  []
-}
+import ./helpers { problems, reverse_of }
+import ./messages
 
 test "homographs keep their own senses and labels, and print in order" {
   expect expand("bow^10 [music]: a ~ for strings\nbow^2 [nautical]\n  1 the ~\nBow: a district")
@@ -23,8 +18,7 @@ test "homographs keep their own senses and labels, and print in order" {
 
 test "words that share a spelling each need a number of their own" {
   (first, second) = each(("bow", "bow"), ("bow^1", "bow"), ("bow", "bow^2"), ("bow^1", "b|ow^1"))
-  expect problems("{first}: front\n{second}: knot")
-    == ["2: \"bow\" is also on line 1: give each its own number, as in bow^1 and bow^2"]
+  expect problems("{first}: front\n{second}: knot") == ["2: {messages.same_name("bow", 1)}"]
 }
 
 test "an accent is the same however it was typed" {
@@ -32,8 +26,7 @@ test "an accent is the same however it was typed" {
 }
 
 test "a homograph number is a count after a caret" {
-  expect problems("bow^{each("", "0", "x", "1 2")}: front")
-    == ["1: expected a homograph number after ^, as in bow^2"]
+  expect problems("bow^{each("", "0", "x", "1 2")}: front") == ["1: {messages.bad_homograph}"]
   expect problems("bow²: front").size == 1
   expect expand("m\\²: an area in ~") == "m²\n  an area in m²\n"
 }
@@ -91,10 +84,9 @@ test "a derived form that shares a spelling needs a number too" {
 }
 
 test "a derived form is indented, and its senses start again from 1" {
-  expect problems("row: to ~\n+ rower: one who rows")
-    == [`2: indent a sense or a derived form (or begin with \ if it's a headword)`]
+  expect problems("row: to ~\n+ rower: one who rows") == ["2: {messages.unindented_sense_or_form}"]
   expect problems("row\n  1 to ~\n  + ~er\n    2 a line")
-    == ["4: sense 2 is out of order: expected 1"]
+    == ["4: {messages.out_of_order("2", "1")}"]
 }
 
 test "a derived form can drop a label, and it or a sense can bring that back as its own" {
@@ -126,14 +118,16 @@ test "a derived form can drop a label, and it or a sense can bring that back as 
 
 test "only a label that would be inherited can be dropped" {
   expect problems("moor [verb]\n  1 [old] a\n  + ~ing [{each("-old", "old, -old")}]")
-    == [`3: "old" isn't inherited here, so it can't be dropped`]
-  expect problems("moor [verb]\n  + ~ing [- ]") == ["2: a label is empty"]
+    == ["3: {messages.not_inherited("old")}"]
+  expect problems("moor [verb]\n  + ~ing [- ]") == ["2: {messages.empty_label}"]
 }
 
 test "a headword or a sense can't drop a label" {
-  message = `only a + or * line can drop a label (write \- for a plain hyphen)`
-  expect problems("a [-x]: a\nb [x]\n  1 [y, -x] b\nc [x]\n  + ~s\n    1 [ -x] c")
-    == ["1: {message}", "3: {message}", "6: {message}"]
+  expect problems("a [-x]: a\nb [x]\n  1 [y, -x] b\nc [x]\n  + ~s\n    1 [ -x] c") == [
+    "1: {messages.misplaced_drop}",
+    "3: {messages.misplaced_drop}",
+    "6: {messages.misplaced_drop}",
+  ]
 }
 
 test "a hyphen that's escaped, comes from a tilde or is inside a label drops nothing" {
@@ -181,23 +175,19 @@ test "a reference can have a tilde, lead to a derived form, and lead in a circle
 
 test "a reference that could mean two words, or none, is refused" {
   expect problems(bows + "z: <bow #1.1>\ny: <bow^3>, <Bow>\nx: <bow^2 #1.1>, <x^1>, <#1>") == [
-    "6: the reference could mean bow^1 or bow^2",
-    "7: there's no entry \"bow^3\"",
-    "7: there's no entry \"Bow\"",
-    "8: \"bow^2\" has no sense 1.1",
-    "8: there's no entry \"x^1\"",
-    "8: \"x\" has no sense 1",
+    "6: {messages.ambiguous("bow")}",
+    "7: {messages.unknown_entry("bow^3")}",
+    "7: {messages.unknown_entry("Bow")}",
+    "8: {messages.unknown_sense("bow^2", "1.1")}",
+    "8: {messages.unknown_entry("x^1")}",
+    "8: {messages.unknown_sense("x", "1")}",
   ]
 }
 
 test "a reference has to be well formed" {
   expect problems("aft: <{each("", "#", "aft #a", "^1 #1")}>")
     == ["1: expected a reference such as <stern>, <bow^1 #2.1> or <#2>"]
-  expect problems("aft: <aft") == ["1: < is never closed"]
-}
-
-fn reverse_of(lines: [Str]) -> List<Text> {
-  expand(lines.join("\n"), only: :reverse).lines().map(line => "{line}")
+  expect problems("aft: <aft") == ["1: {messages.unclosed_reference}"]
 }
 
 test "a translation leads to each sense that marks it, once, with that sense's labels" {
@@ -232,8 +222,8 @@ test "translations that differ by an accent or by case stay apart" {
 }
 
 test "a translation is plain words between braces" {
-  expect problems(`aft: { }`) == ["1: a translation is empty"]
-  expect problems(`aft: {a`) == [`1: { is never closed`]
+  expect problems(`aft: { }`) == ["1: {messages.empty_translation}"]
+  expect problems(`aft: {a`) == ["1: {messages.unclosed_translation}"]
   expect problems(`aft: {a {b}}`) == [`1: { doesn't belong here (write \{ for the plain character)`]
 }
 
@@ -263,7 +253,7 @@ test "a reference or a label matches however its accent was typed" {
 test "files that each begin with a byte order mark can be joined" {
   expect expand("\u{feff}aft: back\n\u{feff}# Part 2: knots\n") == "aft\n  back\n"
   expect problems("\u{feff}bow^1: front\n\u{feff}bow^2: knot\naft: <bow>")
-    == ["3: the reference could mean bow^1 or bow^2"]
+    == ["3: {messages.ambiguous("bow")}"]
 }
 
 test "a soft hyphen doesn't part a tilde from its ending" {
@@ -272,7 +262,7 @@ test "a soft hyphen doesn't part a tilde from its ending" {
 
 test "a no-break space doesn't make another spelling" {
   expect problems("lee shore^1: a\nlee\u{a0}shore^2: b\naft: <lee shore>")
-    == ["3: the reference could mean lee shore^1 or lee shore^2"]
+    == ["3: {messages.ambiguous("lee shore")}"]
   expect reverse_of([`a: {nœud plat}`, "b: \{nœud\u{a0}plat}"]) == ["nœud plat → a; b"]
 }
 
@@ -291,22 +281,19 @@ test "a headword's senses can't go on after a derived form" {
         1 one of a crew: \{marin}
       {each("2", "1.1", "7")} a trip under ~: \{sortie}
     """
-  expect problems(glossary)
-    == ["5: move this sense above the derived forms, or indent it more than its form's +"]
+  expect problems(glossary) == ["5: {messages.sense_outside_form}"]
 }
 
 test "a derived form can't be indented beneath another form, or beneath a sense" {
-  message =
-    "a derived form belongs to the headword, and should be lined up with its senses and forms"
-  expect problems("sail: to travel\n  + ~or\n    + ~ly") == ["3: {message}"]
+  expect problems("sail: to travel\n  + ~or\n    + ~ly") == ["3: {messages.nested_form}"]
   expect problems(
     "sail\n  1 a sheet of cloth\n  2 [dated] a ship\n\t+ ~er: a ship, as to her speed"
-  ) == ["4: {message}"]
+  ) == ["4: {messages.nested_form}"]
 }
 
 test "a headword that begins with # can't pass for a comment" {
   expect problems("jib [dated]: a foresail\n#1 genoa\n  1 the largest ~: \{génois}")
-    == [`2: write "# " to begin a comment, or \# to begin a headword`]
+    == ["2: {messages.bare_hash}"]
 }
 
 test "a derived form that ends in a tilde keeps its headword's bar, unless it has its own" {
@@ -361,8 +348,7 @@ test "a colon at the start of a sense's definition is dropped, unless it's escap
     port → port (sense 2)
 
     """
-  expect problems("port\n  1 a harbor\n  2 [dated]:")
-    == ["3: there's no definition here, and no sense beneath it"]
+  expect problems("port\n  1 a harbor\n  2 [dated]:") == ["3: {messages.undefined}"]
 }
 
 test "ragged indents and other comments are fine, so long as they don't mislead" {
@@ -413,7 +399,7 @@ test "ragged indents and other comments are fine, so long as they don't mislead"
 
 test "a colon between two digits can't end a spelling" {
   expect problems("purchase: a tackle\n{each("  * 2:1 ~", "  + 2:1 ~", "2:1 purchase")}: \{palan}")
-    == [`2: write \: to keep this colon in the word, or put a space after it to end the word`]
+    == ["2: {messages.colon_between_digits}"]
 }
 
 test "a colon between digits is fine if it's escaped, follows a homograph number or ends nothing" {
@@ -437,9 +423,8 @@ test "a colon between digits is fine if it's escaped, follows a homograph number
 }
 
 test "a comment can't follow anything on its line" {
-  message = `give a comment its own line (or write \# for the plain character)`
-  expect problems(`sail: {voile} # was {toile}`) == ["1: {message}"]
-  expect problems("keel: a fin\nsail # todo\n  1 a ~\n") == ["2: {message}"]
+  expect problems(`sail: {voile} # was {toile}`) == ["1: {messages.late_comment}"]
+  expect problems("keel: a fin\nsail # todo\n  1 a ~\n") == ["2: {messages.late_comment}"]
 }
 
 test "a # is wording if it touches a word or is escaped, and a reference's may stand alone" {

@@ -2,6 +2,8 @@
 // nothing else to be.
 import unicode
 import ./expander
+import ./helpers { problems }
+import ./messages
 import ./model { Model, Plan, Row, escape }
 import ./reader
 
@@ -31,14 +33,6 @@ fn Page.line_number(self, at: Int) -> Int {
 
 fn lines_of(model: Model) -> List<Text> { model.rows.map(row => model.line(row)) }
 
-fn reported(input: [u8]) -> List<Text> {
-  _ = expander.expand(input, each(none, some(expander.Section.reverse))) catch rejected {
-    return rejected.problems.map(problem => "{problem.line}: {problem.mistake.message()}")
-  }
-
-  []
-}
-
 test "comments, blank lines and line endings don't change the output" (plan: Plan, page: Page) {
   model = plan.model()
   expect expander.expand(page.text(lines_of(model))) == model.output()
@@ -66,12 +60,12 @@ table Slip     | is_whole_line: Bool | text: Str     | message: Str {
   tildes       | false               | " ~⁓~"        | `three tildes in a row (write \~ for a plain tilde)`
   stray        | false               | " é>"         | `> doesn't belong here (write \> for the plain character)`
   late_label   | false               | " [a]"        | "a label goes right after its headword or sense number"
-  open_brace   | false               | ` {a\}`       | `{ is never closed`
-  open_angle   | false               | ` <a\>`       | "< is never closed"
-  empty_braces | false               | ` { }`        | "a translation is empty"
-  zero         | false               | " <a^0>"      | "expected a homograph number after ^, as in bow^2"
+  open_brace   | false               | ` {a\}`       | messages.unclosed_translation
+  open_angle   | false               | ` <a\>`       | messages.unclosed_reference
+  empty_braces | false               | ` { }`        | messages.empty_translation
+  zero         | false               | " <a^0>"      | messages.bad_homograph
   no_colon     | true                | "  + a [b] c" | "expected a colon between the headword's labels and its definition"
-  no_label     | true                | "  + a [b,]"  | "a label is empty"
+  no_label     | true                | "  + a [b,]"  | messages.empty_label
   no_form      | true                | "  + : a"     | "a headword is missing"
   no_ending    | true                | "  + ~|"      | "a headword takes one bar, right after its stem and before its ending"
   no_number    | true                | "  a"         | "an indented line begins with a sense number, such as 2 or 2.1, or with + or *"
@@ -95,7 +89,7 @@ test "the first slip under each headword is reported on its line" (
     is_first = false
   }
 
-  expect reported(page.text(lines)) == expected
+  expect problems(page.text(lines)) == expected
 }
 
 test "a lost indent, a wrong number or a lost definition is reported on its line" (
@@ -110,12 +104,12 @@ test "a lost indent, a wrong number or a lost definition is reported on its line
   number = page.line_number(at)
   if row.above is not none {
     message = if row.is_phrase() {
-      `indent a phrase (or begin with \* if it's a headword)`
+      messages.unindented_phrase
     } else {
-      `indent a sense or a derived form (or begin with \ if it's a headword)`
+      messages.unindented_sense_or_form
     }
 
-    expect reported(page.text(replaced(lines, at, lines[at].trim_start())))
+    expect problems(page.text(replaced(lines, at, lines[at].trim_start())))
       == ["{number}: {message}"]
   }
 
@@ -123,13 +117,13 @@ test "a lost indent, a wrong number or a lost definition is reported on its line
 
   // This skips a level, since the sense that it would be beneath is gone.
   skipping = "{row.dotted()}.1"
-  problems = reported(page.text(replaced(lines, at, "{row.indent}{skipping} x")))
-  expect problems.size == 1
-  expect problems[0].starts_with("{number}: sense {skipping} is out of order")
+  found = problems(page.text(replaced(lines, at, "{row.indent}{skipping} x")))
+  expect found.size == 1
+  expect found[0].starts_with("{number}: sense {skipping} is out of order")
 
   if not model.rows.any(other => other.above == at) {
     rest = each("[a]", "[a]:", ": ")
-    expect reported(page.text(replaced(lines, at, "{row.indent}{row.dotted()} {rest}")))
+    expect problems(page.text(replaced(lines, at, "{row.indent}{row.dotted()} {rest}")))
       == ["{number}: there's no definition here, and no sense beneath it"]
   }
 }
@@ -160,8 +154,8 @@ test "an unindented number is a headword, unless it could be a sense that comes 
   slip = Problem { line: page.line_number(lines.size), mistake: :unindented_sense_or_form }
   for number in Set.of(model.rows.flat_map(row => next_numbers(row))) {
     for rest in [" y: x", "\u{a0}y: x", ": x", ".:x", "[y]: x"] {
-      problems = reader.read(page.text(lines + [number + rest])).problems
-      expect problems == if refused.has(number) { [slip].list() } else { [] }
+      found = reader.read(page.text(lines + [number + rest])).problems
+      expect found == if refused.has(number) { [slip].list() } else { [] }
     }
   }
 }
@@ -191,14 +185,14 @@ fn indent_mistake(model: Model, indents: [Indent], at: Int) -> Str? {
   row = model.rows[at]
   is_in_form = model.rows[row.entry].above is not none
   if is_in_form and row.entry != at and indents[at].columns <= indents[row.entry].columns {
-    return "move this sense above the derived forms, or indent it more than its form's +"
+    return messages.sense_outside_form
   }
 
   if is_in_form and row.entry == at {
     for earlier, other in model.rows[..at] {
       sets_limit = other.above == row.above and (other.number.is_empty() or other.number == [1])
       if sets_limit and indents[at].columns > indents[earlier].columns {
-        return "a derived form belongs to the headword, and should be lined up with its senses and forms"
+        return messages.nested_form
       }
     }
   }
@@ -228,7 +222,7 @@ test "an indent that misleads is reported, and no other changes the output" (
     }
   }
 
-  expect reported(page.text(lines)) == expected
+  expect problems(page.text(lines)) == expected
   if expected.is_empty() { expect expander.expand(page.text(lines)) == model.output() }
 }
 
@@ -250,8 +244,7 @@ test "a line that begins with # is a comment, unless it could be a headword" (
   for indent in ["", " ", "\u{3000}"] {
     input = page.text(lines[..at] + ["{indent}#{char} x"] + lines[at..])
     if indent == "" and (kind.starts_with("L") or kind == "Nd") {
-      message = `write "# " to begin a comment, or \# to begin a headword`
-      expect reported(input) == ["{page.line_number(at)}: {message}"]
+      expect problems(input) == ["{page.line_number(at)}: {messages.bare_hash}"]
     } else {
       expect expander.expand(input) == model.output()
     }
@@ -302,8 +295,7 @@ test "a # outside a reference is a plain character, unless it stands alone" (
   escaped = expander.expand(input.replace("@", `\#`))
   ends_line = after is :nothing and "{place}\n".contains("@\n")
   if before.is_space and (after.is_space or ends_line) {
-    message = `give a comment its own line (or write \# for the plain character)`
-    expect reported(input.replace("@", "#")) == ["{page.line_number(2)}: {message}"]
+    expect problems(input.replace("@", "#")) == ["{page.line_number(2)}: {messages.late_comment}"]
   } else {
     expect expander.expand(input.replace("@", "#")) == escaped
   }
@@ -347,8 +339,7 @@ test "a colon ends a spelling, unless it's typed between two of the digits 0 to 
   after = "{start.written.replace("D", "{first}")} b: \{3:1}"
   parted = expander.expand("{before}: {after}")
   if end.touches and start.touches and last is '0'..='9' and first is '0'..='9' {
-    expect reported("{before}:{after}")
-      == [`2: write \: to keep this colon in the word, or put a space after it to end the word`]
+    expect problems("{before}:{after}") == ["2: {messages.colon_between_digits}"]
     expect expander.expand("{before}\\:{after}").ends_with("{last}:{first} b\n")
   } else {
     expect expander.expand("{before}:{after}") == parted
@@ -374,10 +365,10 @@ test "each broken reference is reported on its line" (
       word = typed(model.rows[row.word].spelling()) + model.caret(model.rows[row.word])
       named = if row.is_in_phrase() and not row.is_phrase() { word } else { "" }
       (reference, message): (Text, Text) = match broken {
-        :no_entry => ("<Twin^1>", `there's no entry "Twin^1"`)
-        :no_homograph => ("<twin^3>", `there's no entry "twin^3"`)
-        :no_sense => ("<{named}#999>", "\"{word}\" has no sense 999")
-        :ambiguous => ("<twin>", "the reference could mean twin^1 or twin^2")
+        :no_entry => ("<Twin^1>", messages.unknown_entry("Twin^1"))
+        :no_homograph => ("<twin^3>", messages.unknown_entry("twin^3"))
+        :no_sense => ("<{named}#999>", messages.unknown_sense(word, "999"))
+        :ambiguous => ("<twin>", messages.ambiguous("twin"))
       }
 
       lines[at] += reference
@@ -385,7 +376,7 @@ test "each broken reference is reported on its line" (
     }
   }
 
-  expect reported(page.text(lines)) == expected
+  expect problems(page.text(lines)) == expected
 }
 
 test "a name that's used twice is reported with both of its lines" (
@@ -397,10 +388,8 @@ test "a name that's used twice is reported with both of its lines" (
   row = model.rows[Int(pick) % model.rows.size]
   word = row.spelling()
   lines = lines_of(model) + ["{escape(row.title)}{model.caret(row)}: x"]
-  expect reported(page.text(lines)) == [
-    "{page.line_number(lines.size - 1)}: \"{word}\" is also on line {page.line_number(row.entry)}: "
-      + "give each its own number, as in {typed(word)}^1 and {typed(word)}^2",
-  ]
+  message = messages.same_name(word, page.line_number(row.entry), typed(word))
+  expect problems(page.text(lines)) == ["{page.line_number(lines.size - 1)}: {message}"]
 }
 
 const name_chars = "aя1.,+*#:[]\{}<>|^~⁓\\² \u{a0}"
@@ -412,10 +401,10 @@ test "the names that messages suggest mend the mistakes" (first: u8, others: [u8
   word = Text.from_chars(chars)
   escaped = chars.map(char => "\\{char}").join("")
 
-  advice = reported("{escaped}: x\n{escaped}: y")[0]
+  advice = problems("{escaped}: x\n{escaped}: y")[0]
   headwords = names_in(advice, "as in ", " and ")
   entries = "{headwords[0]}: x\n{headwords[1]}: y\n"
-  references = names_in(reported("{entries}z: <{escaped}>")[0], "could mean ", " or ")
+  references = names_in(problems("{entries}z: <{escaped}>")[0], "could mean ", " or ")
   expect expander.expand("{entries}z: <{references[0]}> <{references[1]}>")
     .contains("    → {word}¹: x\n    → {word}²: y\n")
 }
@@ -431,7 +420,7 @@ test "the first line that isn't UTF-8 is reported" (plan: Plan, page: Page, pick
   for at in places { lines[at] += "?" }
 
   input = page.text(lines).bytes.map(byte => if byte == '?' { 0xc3 } else { byte })
-  expect reported(input) == ["{page.line_number(min(places[0], places[1]))}: the line isn't UTF-8"]
+  expect problems(input) == ["{page.line_number(min(places[0], places[1]))}: the line isn't UTF-8"]
 }
 
 test "no other line break can pass for the end of a line" (plan: Plan, page: Page, pick: u8) {
@@ -441,5 +430,5 @@ test "no other line break can pass for the end of a line" (plan: Plan, page: Pag
   // With LF, these are all the characters that force a break in Unicode's annex 14.
   break_char = each("\u{b}\u{c}\r\u{85}\u{2028}\u{2029}".char_list())
   input = "{lines[..at + 1].join("\n")}{break_char} {lines[at + 1..].join("\n")}"
-  expect reported(input).any(problem => problem.starts_with("{at + 1}: "))
+  expect problems(input).any(problem => problem.starts_with("{at + 1}: "))
 }

@@ -1,13 +1,7 @@
 // Phrases, from a glossary's text to what's printed.
 import ./expander { expand }
-
-fn problems(input: Str) -> List<Text> {
-  _ = expand(input, each(none, some(expander.Section.reverse))) catch rejected {
-    return rejected.problems.map(problem => "{problem.line}: {problem.mistake.message()}")
-  }
-
-  []
-}
+import ./helpers { problems }
+import ./messages
 
 test "a phrase is an entry of its own, and it and its owner name each other" {
   glossary = """
@@ -157,10 +151,7 @@ test "phrases that share a spelling need numbers" {
       1 a lamp
         * anchor ~: a lamp shown at night
     """
-  expect problems(glossary) == [
-    `6: "anchor light" is also on line 3: give each its own number, `
-      + "as in anchor light^1 and anchor light^2",
-  ]
+  expect problems(glossary) == ["6: {messages.same_name("anchor light", 3)}"]
 }
 
 test "a phrase can't drop a label of its owner's neighbor" {
@@ -170,18 +161,18 @@ test "a phrase can't drop a label of its owner's neighbor" {
       2 [noun] a course
         * port ~ [-verb]: with the wind from the left: \{bâbord amures}
     """
-  expect problems(glossary) == [`4: "verb" isn't inherited here, so it can't be dropped`]
+  expect problems(glossary) == ["4: {messages.not_inherited("verb")}"]
 }
 
 test "a phrase and a form that share a spelling are reported on the later line" {
   (first, second) = each(("*", "+"), ("+", "*"))
   expect problems("bow\n  {first} ~line: a\n  {second} ~line: b")
-    == [`3: "bowline" is also on line 2: give each its own number, as in bowline^1 and bowline^2`]
+    == ["3: {messages.same_name("bowline", 2)}"]
 }
 
 test "a label that a form dropped isn't there for its phrase to drop" {
   expect problems("moor [verb]\n  + ~ing [-verb]\n    * ~ buoy [-verb]: a")
-    == [`3: "verb" isn't inherited here, so it can't be dropped`]
+    == ["3: {messages.not_inherited("verb")}"]
 }
 
 test "a phrase has no bar, and its tildes keep to its word's" {
@@ -195,12 +186,10 @@ test "a headword's own number isn't taken for its phrase's sense" {
   expect expand("2 stroke\n  * ~ oil: a").ends_with("  Phrase of: 2 stroke\n")
 }
 
-const undefined = "there's no definition here, and no sense beneath it"
-
 test "a phrase needs a definition, and excuses only its owner from having one" {
-  expect problems("sail\n  * set ~{each("", ":", " [old]")}") == ["2: {undefined}"]
-  expect problems("sail\n  1\n  * set ~: a") == ["2: {undefined}"]
-  expect problems("sail\n  1\n    * set ~\n  2") == ["3: {undefined}"]
+  expect problems("sail\n  * set ~{each("", ":", " [old]")}") == ["2: {messages.undefined}"]
+  expect problems("sail\n  1\n  * set ~: a") == ["2: {messages.undefined}"]
+  expect problems("sail\n  1\n    * set ~\n  2") == ["3: {messages.undefined}"]
 }
 
 const nested = "a phrase can't be indented beneath another phrase, or beneath its senses"
@@ -231,9 +220,7 @@ test "a derived form can't be indented more than any earlier phrase under its he
 }
 
 test "sense 1 limits a derived form's indent, even if a phrase comes before it" {
-  expect problems("a\n    * b: x\n  1 x\n    + c") == [
-    "4: a derived form belongs to the headword, and should be lined up with its senses and forms",
-  ]
+  expect problems("a\n    * b: x\n  1 x\n    + c") == ["4: {messages.nested_form}"]
 }
 
 test "a phrase's sense can't own a phrase" {
@@ -307,15 +294,14 @@ test "a reference in a phrase's sense has to name its word" {
 }
 
 test "a phrase's senses start at 1, and each needs a definition" {
-  expect problems("a\n  1 x\n  * b: x\n    1.1 x") == ["4: sense 1.1 is out of order: expected 1"]
-  expect problems("a\n  * b\n    1\n    2 x") == ["3: {undefined}"]
+  expect problems("a\n  1 x\n  * b: x\n    1.1 x") == ["4: {messages.out_of_order("1.1", "1")}"]
+  expect problems("a\n  * b\n    1\n    2 x") == ["3: {messages.undefined}"]
 }
 
 test "a phrase's sense can bring a dropped label back, but can't drop one" {
   expect expand("a [n, o]\n  * b [-n]\n    1 [n] x\n    2 y")
     .ends_with("b [o]\n  1 [o, n] x\n  2 [o] y\n  Phrase of: a\n")
-  expect problems("a [n]\n  * b\n    1 [-n] x")
-    == [`3: only a + or * line can drop a label (write \- for a plain hyphen)`]
+  expect problems("a [n]\n  * b\n    1 [-n] x") == ["3: {messages.misplaced_drop}"]
 }
 
 test "once a sense has ended a phrase, no indent takes a later one back to it" {
@@ -326,33 +312,41 @@ test "once a sense has ended a phrase, no indent takes a later one back to it" {
 test "a headword's phrase can have senses after a derived form, but the headword can't" {
   glossary = "a\n    1 x\n    + b\n  * c\n   1 ~"
   expect expand(glossary).ends_with("c\n  1 a\n  Phrase of: a\n")
-  expect problems("{glossary}\n  {each(1, 2)} x")
-    == ["6: move this sense above the derived forms, or indent it more than its form's +"]
+  expect problems("{glossary}\n  {each(1, 2)} x") == ["6: {messages.sense_outside_form}"]
 }
 
 test "an unindented * is a slip, unless it's escaped" {
-  message = `indent a phrase (or begin with \* if it's a headword)`
-  expect problems("*a: x\nsail: x\n* set sail\n  1 ]") == ["1: {message}", "3: {message}"]
+  expect problems("*a: x\nsail: x\n* set sail\n  1 ]")
+    == ["1: {messages.unindented_phrase}", "3: {messages.unindented_phrase}"]
   expect expand(`\*a: ~, <*a>`).starts_with("*a\n  *a, *a\n")
   expect problems("\\*a: x\n\\*a: y")[0].ends_with(`as in \*a^1 and \*a^2`)
 }
-
-const unindented = `indent a sense or a derived form (or begin with \ if it's a headword)`
 
 test "an unindented number is a slip if it could come next in a phrase, or outside it" {
   glossary = "a\n  1 x\n  2 x\n  3 x\n    * b\n      1 x\n      2 x\n    * c: x"
   number = each("1", "1.1", "2", "2.1", "3", "3.1", "4", "5")
   expect problems("{glossary}\n{number} y: x")
-    == if number is "1" | "3.1" | "4" { ["9: {unindented}"].list() } else { [] }
+    == if number is "1" | "3.1" | "4" {
+      ["9: {messages.unindented_sense_or_form}"].list()
+    } else {
+      []
+    }
+
   expect problems("{glossary}\n      1 x\n{number} y: x")
-    == if number is "1.1" | "2" | "3.1" | "4" { ["10: {unindented}"].list() } else { [] }
+    == if number is "1.1" | "2" | "3.1" | "4" {
+      ["10: {messages.unindented_sense_or_form}"].list()
+    } else {
+      []
+    }
 }
 
 test "a derived form's next sense number is a slip, even after a phrase of the headword" {
-  expect problems("a\n  + b\n    1 x\n  * c: x\n2 y: x") == ["5: {unindented}"]
+  expect problems("a\n  + b\n    1 x\n  * c: x\n2 y: x")
+    == ["5: {messages.unindented_sense_or_form}"]
 }
 
 test "a phrase that has ended expects no sense, and one with a mistake still does" {
   expect problems("a\n  * b\n    1 x\n    2 x\n  1 x\n3 y: x") == []
-  expect problems("a\n  1 x\n  * b: <\n2 y: x") == ["3: < is never closed", "4: {unindented}"]
+  expect problems("a\n  1 x\n  * b: <\n2 y: x")
+    == ["3: {messages.unclosed_reference}", "4: {messages.unindented_sense_or_form}"]
 }
