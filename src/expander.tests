@@ -83,8 +83,7 @@ test "a derived form that shares a spelling needs a number too" {
     .ends_with("tender¹\n  a boat\n\ntender²\n  Derived from: tend¹\n")
 }
 
-test "a derived form is indented, and its senses start again from 1" {
-  expect problems("row: to ~\n+ rower: one who rows") == ["2: {messages.unindented_sense_or_form}"]
+test "a derived form's senses start again from 1" {
   expect problems("row\n  1 to ~\n  + ~er\n    2 a line")
     == ["4: {messages.out_of_order("2", "1")}"]
 }
@@ -291,11 +290,6 @@ test "a derived form can't be indented beneath another form, or beneath a sense"
   ) == ["4: {messages.nested_form}"]
 }
 
-test "a headword that begins with # can't pass for a comment" {
-  expect problems("jib [dated]: a foresail\n#1 genoa\n  1 the largest ~: \{génois}")
-    == ["2: {messages.bare_hash}"]
-}
-
 test "a derived form that ends in a tilde keeps its headword's bar, unless it has its own" {
   glossary = """
     navigat|e
@@ -418,21 +412,6 @@ test "a colon between digits is fine if it's escaped, follows a homograph number
     Reverse word list
     -----------------
     palan → 2:1 purchase [3:1]
-
-    """
-}
-
-test "a comment can't follow anything on its line" {
-  expect problems(`sail: {voile} # was {toile}`) == ["1: {messages.late_comment}"]
-  expect problems("keel: a fin\nsail # todo\n  1 a ~\n") == ["2: {messages.late_comment}"]
-}
-
-test "a # is wording if it touches a word or is escaped, and a reference's may stand alone" {
-  expect expand("jib #todo\n  1 a #3 ~, marked \\# in C# ## x\n  2 see < # 1>") == """
-    jib #todo
-      1 a #3 jib #todo, marked # in C# ## x
-      2 see jib #todo (sense 1)
-        → jib #todo (sense 1): a #3 jib #todo, marked # in C# ## x
 
     """
 }

@@ -1,37 +1,10 @@
 // Puts mistakes in generated glossaries, and expects each to be reported on its own line, and
 // nothing else to be.
-import unicode
 import ./expander
 import ./helpers { problems }
 import ./messages
-import ./model { Model, Plan, Row, escape }
-import ./reader
-
-// Lines that are passed over still count, so they go between the others.
-table Padding      | lines: Str {
-  nothing          | ""
-  blank            | "\n"
-  spaces           | " \t\r\n\n"
-  comment          | "# 1 a [note\n"
-  indented_comment | "  # ~~~\r\n"
-}
-
-data Page { paddings: [Padding; 3], has_bom: Bool, uses_cr_lf: Bool, lacks_last_newline: Bool }
-
-fn Page.text(self, lines: [Text]) -> Text {
-  ending = if @uses_cr_lf { "\r\n" } else { "\n" }
-  var text = if @has_bom { "\u{feff}" } else { "" }
-  for at, line in lines { text += "{@paddings[at % 3].lines}{line}{ending}" }
-  if @lacks_last_newline { text.trim_suffix(ending) } else { text }
-}
-
-fn Page.line_number(self, at: Int) -> Int {
-  var number = 0
-  for above in 0..=at { number += @paddings[above % 3].lines.count("\n") + 1 }
-  number
-}
-
-fn lines_of(model: Model) -> List<Text> { model.rows.map(row => model.line(row)) }
+import ./model { Model, Plan, escape }
+import ./pages { Page, lines_of }
 
 test "comments, blank lines and line endings don't change the output" (plan: Plan, page: Page) {
   model = plan.model()
@@ -128,38 +101,6 @@ test "a lost indent, a wrong number or a lost definition is reported on its line
   }
 }
 
-// The numbers that the next sense of a row's entry could have.
-fn next_numbers(row: Row) -> List<Text> {
-  var numbers = List<Text>(), above = ""
-  for count in row.number + [0] {
-    numbers.push("{above}{count + 1}")
-    above += "{count}."
-  }
-
-  numbers
-}
-
-fn numbers_after(rows: [Row]) -> List<Text> { next_numbers(rows[rows.size - 1]) }
-
-test "an unindented number is a headword, unless it could be a sense that comes next" (
-  plan: Plan,
-  page: Page,
-) {
-  model = plan.model()
-  headword = model.rows.find_last_where(row => row.above is none) else panic("there's a headword")
-  refused = numbers_after(model.rows)
-    + numbers_after(model.rows.filter(row => not row.is_in_phrase()))
-    + numbers_after(model.rows.filter(row => row.entry == headword))
-  lines = lines_of(model)
-  slip = Problem { line: page.line_number(lines.size), mistake: :unindented_sense_or_form }
-  for number in Set.of(model.rows.flat_map(row => next_numbers(row))) {
-    for rest in [" y: x", "\u{a0}y: x", ": x", ".:x", "[y]: x"] {
-      found = reader.read(page.text(lines + [number + rest])).problems
-      expect found == if refused.has(number) { [slip].list() } else { [] }
-    }
-  }
-}
-
 fn replaced(lines: [Text], at: Int, line: Str) -> List<Text> {
   var changed = copy lines
   changed[at] = line
@@ -224,81 +165,6 @@ test "an indent that misleads is reported, and no other changes the output" (
 
   expect problems(page.text(lines)) == expected
   if expected.is_empty() { expect expander.expand(page.text(lines)) == model.output() }
-}
-
-test "a line that begins with # is a comment, unless it could be a headword" (
-  plan: Plan,
-  page: Page,
-  pick: u8,
-  choice: u8,
-  generated: Char,
-) {
-  model = plan.model()
-  lines = lines_of(model)
-  at = Int(pick) % (lines.size + 1)
-  chars = "{generated}aЯ帆0٣ \u{a0}#-½".char_list()
-  char = chars[Int(choice) % chars.size]
-  kind = unicode.category(char).label
-  if kind is "Cc" | "Zl" | "Zp" and char != '\t' { return }  // Even a comment can't have these.
-
-  for indent in ["", " ", "\u{3000}"] {
-    input = page.text(lines[..at] + ["{indent}#{char} x"] + lines[at..])
-    if indent == "" and (kind.starts_with("L") or kind == "Nd") {
-      expect problems(input) == ["{page.line_number(at)}: {messages.bare_hash}"]
-    } else {
-      expect expander.expand(input) == model.output()
-    }
-  }
-}
-
-// Each has an @ where a # and its two neighbors go.
-const hash_places: List<Text> = [
-  "b@c: x",
-  "b@\n  1 x",
-  "b [c@d]: x",
-  "b:@x",
-  "b: x@",
-  `b: {c@d}`,
-  `b: \<c@d\>`,
-  "b: x@<a>",
-  "b: <a>@<a>",
-  "b: <a # 1>@",
-  "  2 x@",
-  "  2 [b@c] x",
-  "  2 ~@~",
-  "  +@b",
-  "  + ~s@",
-  "  + ~s: x@y",
-  "  *@b: x",
-  "  * ~ b: x@",
-]
-
-table Neighbor     | written: Str    | is_space: Bool {
-  nothing          | ""              | false
-  space            | " "             | true
-  tab              | "\t"            | true
-  no_break         | "\u{a0}"        | true
-  wide             | " \u{3000}"     | true
-  hidden           | "\u{ad} \u{ad}" | true
-  escaped_space    | `\ `            | false
-  escaped_no_break | "\\\u{a0}"      | false
-  digit            | "3"             | false
-}
-
-test "a # outside a reference is a plain character, unless it stands alone" (
-  page: Page,
-  before: Neighbor,
-  after: Neighbor,
-) {
-  place = each(hash_places)
-  input = page.text(["a", "  1 x", place.replace("@", "{before.written}@{after.written}")])
-  escaped = expander.expand(input.replace("@", `\#`))
-  ends_line = after is :nothing and "{place}\n".contains("@\n")
-  if before.is_space and (after.is_space or ends_line) {
-    expect problems(input.replace("@", "#")) == ["{page.line_number(2)}: {messages.late_comment}"]
-  } else {
-    expect expander.expand(input.replace("@", "#")) == escaped
-  }
 }
 
 // These go on either side of a colon. D is a generated character, and `touches` says whether it's

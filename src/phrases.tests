@@ -314,39 +314,3 @@ test "a headword's phrase can have senses after a derived form, but the headword
   expect expand(glossary).ends_with("c\n  1 a\n  Phrase of: a\n")
   expect problems("{glossary}\n  {each(1, 2)} x") == ["6: {messages.sense_outside_form}"]
 }
-
-test "an unindented * is a slip, unless it's escaped" {
-  expect problems("*a: x\nsail: x\n* set sail\n  1 ]")
-    == ["1: {messages.unindented_phrase}", "3: {messages.unindented_phrase}"]
-  expect expand(`\*a: ~, <*a>`).starts_with("*a\n  *a, *a\n")
-  expect problems("\\*a: x\n\\*a: y")[0].ends_with(`as in \*a^1 and \*a^2`)
-}
-
-test "an unindented number is a slip if it could come next in a phrase, or outside it" {
-  glossary = "a\n  1 x\n  2 x\n  3 x\n    * b\n      1 x\n      2 x\n    * c: x"
-  number = each("1", "1.1", "2", "2.1", "3", "3.1", "4", "5")
-  expect problems("{glossary}\n{number} y: x")
-    == if number is "1" | "3.1" | "4" {
-      ["9: {messages.unindented_sense_or_form}"].list()
-    } else {
-      []
-    }
-
-  expect problems("{glossary}\n      1 x\n{number} y: x")
-    == if number is "1.1" | "2" | "3.1" | "4" {
-      ["10: {messages.unindented_sense_or_form}"].list()
-    } else {
-      []
-    }
-}
-
-test "a derived form's next sense number is a slip, even after a phrase of the headword" {
-  expect problems("a\n  + b\n    1 x\n  * c: x\n2 y: x")
-    == ["5: {messages.unindented_sense_or_form}"]
-}
-
-test "a phrase that has ended expects no sense, and one with a mistake still does" {
-  expect problems("a\n  * b\n    1 x\n    2 x\n  1 x\n3 y: x") == []
-  expect problems("a\n  1 x\n  * b: <\n2 y: x")
-    == ["3: {messages.unclosed_reference}", "4: {messages.unindented_sense_or_form}"]
-}

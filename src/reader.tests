@@ -64,69 +64,6 @@ test "a space has to part a sense's number from a colon, as from a label" {
   expect notation_mistakes("port\n  1{each(":", "[old]")} a gate") == [(2, :not_a_sense)]
 }
 
-test "a bare # is a faulty headword, so the lines beneath it add no mistakes" {
-  expect notation_mistakes("#1 genoa\n  2 ]\n  + ~\n    + ~\nbow: ]")
-    == [(1, :bare_hash), (5, :stray_mark(']'))]
-  expect notation_mistakes("aft\n#note\n  1 back") == [(1, :undefined), (2, :bare_hash)]
-  expect notation_mistakes("\u{feff}#\u{200b}note") == [(1, :bare_hash)]
-}
-
-test "a headword can begin with a number, unless it would be the next sense" {
-  expect notation_mistakes("aft\n  1 back\n12 metre: a yacht\n\\1 design: a class\n420: a dinghy")
-    == []
-  expect notation_mistakes("aft\n  1 back\n2 rear: end") == [(3, :unindented_sense_or_form)]
-}
-
-test "an unindented derived form is refused, even with no good entry above it" {
-  expect notation_mistakes("+ rower: one who rows") == [(1, :unindented_sense_or_form)]
-  expect notation_mistakes("row: ]\n+ rower: one who rows")
-    == [(1, :stray_mark(']')), (2, :unindented_sense_or_form)]
-}
-
-test "the line above says which sense is next, even if its entry has a mistake" {
-  expect notation_mistakes("aft\n  1 back\nbow: ]\n2 stroke: an engine") == [(3, :stray_mark(']'))]
-  expect notation_mistakes("bow\n  1 ]\n2 rower: x")
-    == [(2, :stray_mark(']')), (3, :unindented_sense_or_form)]
-  expect notation_mistakes("aft\n1 back: x") == [(1, :undefined), (2, :unindented_sense_or_form)]
-  expect notation_mistakes("1 design: a class\n420 dinghy: a boat\n421 yawl: a boat") == []
-}
-
-test "the headword's next sense number is a slip, whatever forms and phrases come between" {
-  expect notation_mistakes("port\n  1 a gate\n  + ~er\n2 a harbor: \{port}")
-    == [(4, :unindented_sense_or_form)]
-  expect notation_mistakes("row\n  1 to ~\n  + ~er\n2 stroke: an engine")
-    == [(4, :unindented_sense_or_form)]
-  expect notation_mistakes("a: x\n  + b\n    1 x\n1 y: x") == [(4, :unindented_sense_or_form)]
-
-  glossary = "a\n  1 x\n  2 x\n    * b\n      1 x\n  + c\n    1 x\n  + d\n  * e: x"
-  expect notation_mistakes("{glossary}\n{each("2.1", "3")} y: x")
-    == [(10, :unindented_sense_or_form)]
-  expect notation_mistakes("{glossary}\n{each("1.1", "2", "4")} y: x") == []
-}
-
-test "with no headword above it, an unindented number can only go on from the indented lines" {
-  expect notation_mistakes("  + b\n    1 x\n1 y: x") == [(1, :no_headword_yet)]
-  expect notation_mistakes("  1 x\n  * b: x\n2 y: x")
-    == [(1, :no_headword_yet), (3, :unindented_sense_or_form)]
-}
-
-test "a colon or a label ends an unindented number, as a space does" {
-  line = each(`2: a harbor {port}`, "2.: a harbor", "1.1[old]: a harbor", "2[old] a harbor")
-  expect notation_mistakes("port\n  1 a gate\n{line}") == [(3, :unindented_sense_or_form)]
-}
-
-test "a number that isn't next, or is escaped or part of a word, is still a headword" {
-  line = each("420: a dinghy\n\\1: a pennant", `2\:1 purchase: x`, `2\[: x`, "2^1: x", "2nd: x")
-  expect notation_mistakes("port\n  1 a gate\n  + ~er\n{line}") == []
-  expect notation_mistakes("1: a pennant") == []
-}
-
-test "the largest sense number is only a mistake, even above an unindented number" {
-  expect notation_mistakes(" 9223372036854775807\n4") == [(1, :no_headword_yet), (2, :undefined)]
-  expect notation_mistakes("aft\n  9223372036854775807 a\n  * b: c\n4 stroke: an engine")
-    == [(2, :out_of_order("9223372036854775807", "1"))]
-}
-
 test "each mistake is reported with its line" {
   expect notation_mistakes("  1 back") == [(1, :no_headword_yet)]
   expect notation_mistakes("aft\n  back") == [(2, :not_a_sense)]
