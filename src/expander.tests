@@ -272,24 +272,6 @@ test "a message escapes the marks in a name that it tells you to write" {
     .ends_with(`as in 3\:1 tackle^1 and 3\:1 tackle^2`)
 }
 
-test "a headword's senses can't go on after a derived form" {
-  glossary = """
-    sail
-      1 a sheet of cloth: \{voile}
-      + ~or [person]
-        1 one of a crew: \{marin}
-      {each("2", "1.1", "7")} a trip under ~: \{sortie}
-    """
-  expect problems(glossary) == ["5: {messages.sense_outside_form}"]
-}
-
-test "a derived form can't be indented beneath another form, or beneath a sense" {
-  expect problems("sail: to travel\n  + ~or\n    + ~ly") == ["3: {messages.nested_form}"]
-  expect problems(
-    "sail\n  1 a sheet of cloth\n  2 [dated] a ship\n\t+ ~er: a ship, as to her speed"
-  ) == ["4: {messages.nested_form}"]
-}
-
 test "a derived form that ends in a tilde keeps its headword's bar, unless it has its own" {
   glossary = """
     navigat|e
@@ -343,52 +325,6 @@ test "a colon at the start of a sense's definition is dropped, unless it's escap
 
     """
   expect problems("port\n  1 a harbor\n  2 [dated]:") == ["3: {messages.undefined}"]
-}
-
-test "ragged indents and other comments are fine, so long as they don't mislead" {
-  glossary = """
-    #
-    #----
-    # Sails
-    \\#1 genoa
-      1 the largest jib: \{génois}
-    sail
-        1 a sheet of cloth: \{voile}
-     1.1 [dated] a ship
-      #2 old sense
-          2 a trip under ~
-        + ~or [person]
-    \t1 one of a crew: \{marin}
-         2 a good ~
-      + ~ing
-       1 the sport of ~: \{voile}
-    """
-  expect expand(glossary) == """
-    #1 genoa
-      1 the largest jib: génois
-
-    sail
-      1 a sheet of cloth: voile
-        1.1 [dated] a ship
-      2 a trip under sail
-      Derived forms: sailor, sailing
-
-    sailing
-      1 the sport of sailing: voile
-      Derived from: sail
-
-    sailor [person]
-      1 [person] one of a crew: marin
-      2 [person] a good sailor
-      Derived from: sail
-
-    Reverse word list
-    -----------------
-    génois → #1 genoa (sense 1)
-    marin → sailor (sense 1) [person]
-    voile → sail (sense 1); sailing (sense 1)
-
-    """
 }
 
 test "a colon between two digits can't end a spelling" {

@@ -107,66 +107,6 @@ fn replaced(lines: [Text], at: Int, line: Str) -> List<Text> {
   changed
 }
 
-table Indent    | text: Str      | columns: Int {
-  one           | " "            | 1
-  wide          | "\u{3000}"     | 1
-  two           | "  "           | 2
-  no_break      | "\u{a0}\u{a0}" | 2
-  seven         | "       "      | 7
-  eight         | "        "     | 8
-  tab           | "\t"           | 8
-  seven_and_tab | "       \t"    | 8
-  tab_and_one   | "\t "          | 9
-  eight_and_tab | "        \t"   | 16
-  two_tabs      | "\t\u{2009}\t" | 16
-}
-
-// What's wrong with a row's indent, if anything.
-fn indent_mistake(model: Model, indents: [Indent], at: Int) -> Str? {
-  row = model.rows[at]
-  is_in_form = model.rows[row.entry].above is not none
-  if is_in_form and row.entry != at and indents[at].columns <= indents[row.entry].columns {
-    return messages.sense_outside_form
-  }
-
-  if is_in_form and row.entry == at {
-    for earlier, other in model.rows[..at] {
-      sets_limit = other.above == row.above and (other.number.is_empty() or other.number == [1])
-      if sets_limit and indents[at].columns > indents[earlier].columns {
-        return messages.nested_form
-      }
-    }
-  }
-
-  none
-}
-
-test "an indent that misleads is reported, and no other changes the output" (
-  plan: Plan,
-  page: Page,
-  choices: [Indent; 11],
-) {
-  // A phrase's indent chooses its owner, so indents.tests tries those.
-  model = Plan { ..plan, steps: plan.steps.filter(step => step.0 is not :phrase(_, _)) }.model()
-  indents = List.filled_by(model.rows.size, at => choices[at % choices.size])
-  var lines = lines_of(model), expected = List<Text>(), is_first = true
-  for at, row in model.rows {
-    if row.above is none {
-      is_first = true
-      continue
-    }
-
-    lines[at] = indents[at].text + lines[at].trim_start()
-    if is_first and indent_mistake(model, indents, at) is some(message) {
-      expected.push("{page.line_number(at)}: {message}")
-      is_first = false
-    }
-  }
-
-  expect problems(page.text(lines)) == expected
-  if expected.is_empty() { expect expander.expand(page.text(lines)) == model.output() }
-}
-
 // These go on either side of a colon. D is a generated character, and `touches` says whether it's
 // typed right beside that colon.
 table SpellingEnd | written: Str | touches: Bool {

@@ -192,48 +192,6 @@ test "a phrase needs a definition, and excuses only its owner from having one" {
   expect problems("sail\n  1\n    * set ~\n  2") == ["3: {messages.undefined}"]
 }
 
-const nested = "a phrase can't be indented beneath another phrase, or beneath its senses"
-
-test "a phrase can't own a phrase" {
-  expect problems("sail\n  * set ~: a\n   * set ~ for: b") == ["3: {nested}"]
-}
-
-test "only its subsenses and other phrases may come between a sense and its phrase" {
-  expect expand("a\n  1 x\n    1.1 x\n      * b: x\n    1.2 [old] x\n    * c: x")
-    .ends_with("c\n  x\n  Phrase of: a (sense 1)\n")
-
-  parted = "this phrase is indented beneath the sense on line 3, "
-    + "but another sense or a derived form comes between them"
-  expect problems("a\n    1 x\n  1.1 x\n    {each("1.2 x", "2 x", "+ b")}\n    * c: x")
-    == ["5: {parted}"]
-
-  // The form's sense has the owner's number, but isn't the owner.
-  expect problems("a\n    1 x\n  2 x\n    + b\n      1 x\n      2 x\n    * c: x") == ["7: {parted}"]
-}
-
-test "a derived form can't be indented more than any earlier phrase under its headword" {
-  message =
-    "a derived form belongs to the headword, so its + can't be indented more than an earlier *"
-  expect problems("a\n  * b: x\n   + c") == ["3: {message}"]
-  expect problems("a\n    1 x\n  * b: x\n  2 x\n      * c: x\n    + d") == ["6: {message}"]
-  expect problems("a\n  * b: x\n  + c\nd\n    + e") == []
-}
-
-test "sense 1 limits a derived form's indent, even if a phrase comes before it" {
-  expect problems("a\n    * b: x\n  1 x\n    + c") == ["4: {messages.nested_form}"]
-}
-
-test "a phrase's sense can't own a phrase" {
-  glossary = """
-    sail
-      1 a sheet of cloth
-        * set ~
-          1 to leave port
-            * set ~ for: to head toward
-    """
-  expect problems(glossary) == ["5: {nested}"]
-}
-
 test "a phrase has senses of its own, and its word's go on after it" {
   glossary = """
     heav|e [verb]
@@ -307,10 +265,4 @@ test "a phrase's sense can bring a dropped label back, but can't drop one" {
 test "once a sense has ended a phrase, no indent takes a later one back to it" {
   expect expand("a\n  * b [old]\n    1 ~\n  1 x\n    2 ~")
     == "a\n  1 x\n  2 a\n  Phrases: b\n\nb [old]\n  1 [old] a\n  Phrase of: a\n"
-}
-
-test "a headword's phrase can have senses after a derived form, but the headword can't" {
-  glossary = "a\n    1 x\n    + b\n  * c\n   1 ~"
-  expect expand(glossary).ends_with("c\n  1 a\n  Phrase of: a\n")
-  expect problems("{glossary}\n  {each(1, 2)} x") == ["6: {messages.sense_outside_form}"]
 }

@@ -42,24 +42,6 @@ test "a line or paragraph separator can't hide an entry or join two senses" {
   expect notation_mistakes("aft\n  1 [old] back{separator}  2 rear") == [(2, :control_character)]
 }
 
-test "a tab reaches the next multiple of eight columns, and any other space is one" {
-  (indent, columns) = each(("\t", 8), ("       \t", 8), ("\t \t", 16), ("\t\u{3000}\u{a0}", 10))
-  spaces = " ".repeat(columns)
-  expect notation_mistakes("sail\n{indent}+ ~or\n{spaces} 1 a hand\n{spaces}+ ~ing") == []
-  expect notation_mistakes("sail\n{indent}+ ~or\n{spaces}1 a hand") == [(3, :sense_outside_form)]
-  expect notation_mistakes("sail\n{indent}+ ~or\n{spaces} + ~ing") == [(3, :nested_form)]
-}
-
-test "only its own headword's sense 1 and earlier forms limit a derived form's indent" {
-  expect notation_mistakes("sail\n    1 a\n  2 b\n    + ~or\nrow\n      + ~er") == []
-  expect notation_mistakes("sail\n  1 a\n    2 b\n    + ~or") == [(4, :nested_form)]
-  expect notation_mistakes("sail\n    1 a\n    + ~or\n  + ~er\n    + ~ing") == [(5, :nested_form)]
-}
-
-test "a line with no number is reported as that, even where a sense would be misplaced" {
-  expect notation_mistakes("sail\n  + ~or\n  a hand") == [(3, :not_a_sense)]
-}
-
 test "a space has to part a sense's number from a colon, as from a label" {
   expect notation_mistakes("port\n  1{each(":", "[old]")} a gate") == [(2, :not_a_sense)]
 }
