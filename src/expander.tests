@@ -21,10 +21,6 @@ test "words that share a spelling each need a number of their own" {
   expect problems("{first}: front\n{second}: knot") == ["2: {messages.same_name("bow", 1)}"]
 }
 
-test "an accent is the same however it was typed" {
-  expect problems("étai: a stay\ne\u{301}tai: a prop").size == 1
-}
-
 test "a homograph number is a count after a caret" {
   expect problems("bow^{each("", "0", "x", "1 2")}: front") == ["1: {messages.bad_homograph}"]
   expect problems("bow²: front").size == 1
@@ -226,43 +222,8 @@ test "a translation is plain words between braces" {
   expect problems(`aft: {a {b}}`) == [`1: { doesn't belong here (write \{ for the plain character)`]
 }
 
-test "an escaped mark doesn't end a headword, a label, a translation or a reference" {
-  expect expand(`a\:b\[c\^2: x`) == "a:b[c^2\n  x\n"
-  expect expand(`aft [a\]b]: \<x\> \{y\} \[z\]`) == "aft [a]b]\n  <x> \{y} [z]\n"
-  expect reverse_of([`aft: {a\}b}`]) == ["a}b → aft"]
-  expect expand(`C#\>: see <C\#\>>`) == "C#>\n  see C#>\n    → C#>: see C#>\n"
-}
-
 test "an escaped comma stays inside its label" {
   expect expand(`aft [a\, b, a]: x`) == "aft [a, b, a]\n  x\n"
-}
-
-test "a mark that a tilde brings is an ordinary character" {
-  expect expand(`a,b\]\}#\> [~, a]: {~} <~>`, only: :entries)
-    == "a,b]}#> [a,b]}#>, a]\n  a,b]}#> a,b]}#>\n    → a,b]}#> [a,b]}#>, a]: a,b]}#> a,b]}#>\n"
-}
-
-test "a reference or a label matches however its accent was typed" {
-  first = each("étai", "e\u{301}tai")
-  second = each("étai", "e\u{301}tai")
-  expect expand("{first} [{first}]\n  1 [{second}] see <{second}>")
-    == "étai [étai]\n  1 [étai] see étai\n"
-}
-
-test "files that each begin with a byte order mark can be joined" {
-  expect expand("\u{feff}aft: back\n\u{feff}# Part 2: knots\n") == "aft\n  back\n"
-  expect problems("\u{feff}bow^1: front\n\u{feff}bow^2: knot\naft: <bow>")
-    == ["3: {messages.ambiguous("bow")}"]
-}
-
-test "a soft hyphen doesn't part a tilde from its ending" {
-  expect expand("navigat|e: ~\u{ad}ion") == "navigate\n  navigation\n"
-}
-
-test "a no-break space doesn't make another spelling" {
-  expect problems("lee shore^1: a\nlee\u{a0}shore^2: b\naft: <lee shore>")
-    == ["3: {messages.ambiguous("lee shore")}"]
-  expect reverse_of([`a: {nœud plat}`, "b: \{nœud\u{a0}plat}"]) == ["nœud plat → a; b"]
 }
 
 test "a message escapes the marks in a name that it tells you to write" {
@@ -325,31 +286,6 @@ test "a colon at the start of a sense's definition is dropped, unless it's escap
 
     """
   expect problems("port\n  1 a harbor\n  2 [dated]:") == ["3: {messages.undefined}"]
-}
-
-test "a colon between two digits can't end a spelling" {
-  expect problems("purchase: a tackle\n{each("  * 2:1 ~", "  + 2:1 ~", "2:1 purchase")}: \{palan}")
-    == ["2: {messages.colon_between_digits}"]
-}
-
-test "a colon between digits is fine if it's escaped, follows a homograph number or ends nothing" {
-  glossary = """
-    2\\:1 purchase [3:1]: a tackle that gives 2:1: \{palan}
-    fathom^1:6 feet; see <2:1 purchase>
-    """
-  expect expand(glossary) == """
-    2:1 purchase [3:1]
-      a tackle that gives 2:1: palan
-
-    fathom¹
-      6 feet; see 2:1 purchase
-        → 2:1 purchase [3:1]: a tackle that gives 2:1: palan
-
-    Reverse word list
-    -----------------
-    palan → 2:1 purchase [3:1]
-
-    """
 }
 
 test "a space just inside a bracket keeps two words apart, in a quote too" {

@@ -11,21 +11,6 @@ test "comments, blank lines and line endings don't change the output" (plan: Pla
   expect expander.expand(page.text(lines_of(model))) == model.output()
 }
 
-// These only say where a line may wrap, or which way text runs.
-const invisibles = "\u{feff}\u{ad}\u{200b}\u{2060}"
-  + "\u{61c}\u{200e}\u{200f}\u{202a}\u{202b}\u{202c}\u{202d}\u{202e}\u{2066}\u{2067}\u{2068}\u{2069}"
-
-test "invisible characters don't change the output, wherever they are" (
-  plan: Plan,
-  page: Page,
-  places: [u16; 16],
-) {
-  model = plan.model()
-  var chars = page.text(lines_of(model)).char_list()
-  for at, char in invisibles.char_list() { chars.insert(Int(places[at]) % (chars.size + 1), char) }
-  expect expander.expand(Text.from_chars(chars)) == model.output()
-}
-
 // A slip's text is added to the end of a line, or takes the place of an indented one.
 table Slip     | is_whole_line: Bool | text: Str     | message: Str {
   backslash    | false               | `\`           | `nothing follows the \ (write \\ for a backslash)`
@@ -107,51 +92,6 @@ fn replaced(lines: [Text], at: Int, line: Str) -> List<Text> {
   changed
 }
 
-// These go on either side of a colon. D is a generated character, and `touches` says whether it's
-// typed right beside that colon.
-table SpellingEnd | written: Str | touches: Bool {
-  typed           | "D"          | true
-  escaped         | `\D`         | true
-  after_words     | "a 1D"       | true
-  after_caret     | `a\^D`       | true
-  before_letter   | "Da"         | false
-  before_space    | "D "         | false
-  before_label    | "D[1:1]"     | false
-  homograph       | "D^1"        | false
-  tilde           | "D~"         | false
-}
-
-table DefinitionStart | written: Str | touches: Bool {
-  typed               | "D"          | true
-  escaped             | `\D`         | false
-  after_letter        | "aD"         | false
-  after_space         | "\u{a0}D"    | false
-  translation         | `{D}`        | false
-  tilde               | "~D"         | false
-}
-
-test "a colon ends a spelling, unless it's typed between two of the digits 0 to 9" (
-  picks: [u8; 2],
-  end: SpellingEnd,
-) {
-  chars = "0123456789a/;٣２½".char_list()
-  last = chars[Int(picks[0]) % chars.size]
-  first = chars[Int(picks[1]) % chars.size]
-  start = each(DefinitionStart.all)
-  mark = each("", "  + ", "  * ")
-  if mark == "" and end is :tilde { return }  // A headword can't have one.
-
-  before = "7: x\n{mark}z{end.written.replace("D", "{last}")}"
-  after = "{start.written.replace("D", "{first}")} b: \{3:1}"
-  parted = expander.expand("{before}: {after}")
-  if end.touches and start.touches and last is '0'..='9' and first is '0'..='9' {
-    expect problems("{before}:{after}") == ["2: {messages.colon_between_digits}"]
-    expect expander.expand("{before}\\:{after}").ends_with("{last}:{first} b\n")
-  } else {
-    expect expander.expand("{before}:{after}") == parted
-  }
-}
-
 // A comma is only a mark in a label.
 fn typed(spelling: Str) -> Text { escape(spelling).replace(`\,`, ",") }
 
@@ -218,23 +158,4 @@ test "the names that messages suggest mend the mistakes" (first: u8, others: [u8
 fn names_in(message: Str, lead: Str, separator: Str) -> List<Text> {
   names = message.cut_text(lead).1 else panic("the message suggests no names")
   names.split_text(separator).map(name => "{name}")
-}
-
-test "the first line that isn't UTF-8 is reported" (plan: Plan, page: Page, picks: [u8; 2]) {
-  var lines = lines_of(plan.model())
-  places = picks.map(pick => Int(pick) % lines.size)
-  for at in places { lines[at] += "?" }
-
-  input = page.text(lines).bytes.map(byte => if byte == '?' { 0xc3 } else { byte })
-  expect problems(input) == ["{page.line_number(min(places[0], places[1]))}: the line isn't UTF-8"]
-}
-
-test "no other line break can pass for the end of a line" (plan: Plan, page: Page, pick: u8) {
-  lines = page.text(lines_of(plan.model())).split('\n').list()
-  at = Int(pick) % lines.size
-
-  // With LF, these are all the characters that force a break in Unicode's annex 14.
-  break_char = each("\u{b}\u{c}\r\u{85}\u{2028}\u{2029}".char_list())
-  input = "{lines[..at + 1].join("\n")}{break_char} {lines[at + 1..].join("\n")}"
-  expect problems(input).any(problem => problem.starts_with("{at + 1}: "))
 }

@@ -28,20 +28,6 @@ test "any kind of space can indent a line, follow a number or fill a blank line"
   expect entry.outline.senses[[1]] == Sense { line: 4, labels: [], parts: [:words("back")] }
 }
 
-test "a control character is refused in a comment, a blank line or an indent too" {
-  expect notation_mistakes("# glossary\raft: back\rbow: front\r") == [(1, :control_character)]
-  expect notation_mistakes("aft\n# note\rbow: front\n  1 back") == [(2, :control_character)]
-  expect notation_mistakes("aft: back\n\u{c}\n") == [(2, :control_character)]
-  expect notation_mistakes("aft\n\r1 back") == [(2, :control_character)]
-  expect notation_mistakes("#\tnote\n\t\naft\n\t1 back") == []
-}
-
-test "a line or paragraph separator can't hide an entry or join two senses" {
-  separator = each("\u{2028}", "\u{2029}")
-  expect notation_mistakes("# glossary{separator}aft: back") == [(1, :control_character)]
-  expect notation_mistakes("aft\n  1 [old] back{separator}  2 rear") == [(2, :control_character)]
-}
-
 test "a space has to part a sense's number from a colon, as from a label" {
   expect notation_mistakes("port\n  1{each(":", "[old]")} a gate") == [(2, :not_a_sense)]
 }

@@ -1,3 +1,7 @@
+// Escapes, tildes and spaces, as a line is scanned and in a whole glossary.
+import ./expander { expand }
+import ./helpers { reverse_of }
+
 test "a backslash makes the next character ordinary" {
   expect scan(`a\~\\`) == [:typed('a'), :literal('~'), :literal('\\')]
   expect plain_text(scan(`\[a\] \< b`)) == "[a] < b"
@@ -38,4 +42,16 @@ test "each mark is refused where it has no meaning, unless it's escaped" {
   mark = each("[]\{}<>|^".char_list())
   expect plain_text(scan("a{mark}")) fails :stray_mark(mark)
   expect plain_text(scan("a\\{mark}")) == "a{mark}"
+}
+
+test "an escaped mark doesn't end a headword, a label, a translation or a reference" {
+  expect expand(`a\:b\[c\^2: x`) == "a:b[c^2\n  x\n"
+  expect expand(`aft [a\]b]: \<x\> \{y\} \[z\]`) == "aft [a]b]\n  <x> \{y} [z]\n"
+  expect reverse_of([`aft: {a\}b}`]) == ["a}b → aft"]
+  expect expand(`C#\>: see <C\#\>>`) == "C#>\n  see C#>\n    → C#>: see C#>\n"
+}
+
+test "a mark that a tilde brings is an ordinary character" {
+  expect expand(`a,b\]\}#\> [~, a]: {~} <~>`, only: :entries)
+    == "a,b]}#> [a,b]}#>, a]\n  a,b]}#> a,b]}#>\n    → a,b]}#> [a,b]}#>, a]: a,b]}#> a,b]}#>\n"
 }
