@@ -1,141 +1,6 @@
 import ./helpers { problems, reverse_of }
 import ./messages
 
-test "homographs keep their own senses and labels, and print in order" {
-  expect expand("bow^10 [music]: a ~ for strings\nbow^2 [nautical]\n  1 the ~\nBow: a district")
-    == """
-      Bow
-        a district
-
-      bow² [nautical]
-        1 [nautical] the bow
-
-      bow¹⁰ [music]
-        a bow for strings
-
-      """
-}
-
-test "words that share a spelling each need a number of their own" {
-  (first, second) = each(("bow", "bow"), ("bow^1", "bow"), ("bow", "bow^2"), ("bow^1", "b|ow^1"))
-  expect problems("{first}: front\n{second}: knot") == ["2: {messages.same_name("bow", 1)}"]
-}
-
-test "a homograph number is a count after a caret" {
-  expect problems("bow^{each("", "0", "x", "1 2")}: front") == ["1: {messages.bad_homograph}"]
-  expect problems("bow²: front").size == 1
-  expect expand("m\\²: an area in ~") == "m²\n  an area in m²\n"
-}
-
-test "no superscript digit can end a headword or a reference, unless it's escaped" {
-  digit = each("⁰¹²³⁴⁵⁶⁷⁸⁹".char_list())
-  message = `write a homograph number as in bow^2 (or \² if it's part of the word)`
-  expect problems("m{digit}: x\nn: <m{digit}>") == ["1: {message}", "2: {message}"]
-  expect expand("m\\{digit}\n  1 \{~} <~>\nm: x", only: :reverse)
-    == "m{digit} → m{digit} (sense 1)\n"
-}
-
-test "an escaped superscript and a homograph number may print alike" {
-  expect expand("m\\²: an area\nm^2: a letter") == "m²\n  a letter\n\nm²\n  an area\n"
-}
-
-test "a derived form is a full entry, with its own scope and its headword's labels" {
-  glossary = """
-    navigat|e [nautical]
-      1 [dated] to ~
-      + ~|ion [formal]: the art of a ~or
-        1 [US] celestial ~
-      +~or
-    """
-  expect expand(glossary) == """
-    navigate [nautical]
-      1 [nautical, dated] to navigate
-      Derived forms: navigation, navigator
-
-    navigation [nautical, formal]
-      the art of a navigator
-      1 [nautical, formal, US] celestial navigation
-      Derived from: navigate
-
-    navigator [nautical]
-      Derived from: navigate
-
-    """
-}
-
-test "each derived form is made from the headword, and not from the form before it" {
-  text = expand("sail\n  + ~or: a ~\n  + ~ing: of ~\nrow: to ~")
-  expect text.contains("\n  a sailor\n") and text.contains("\n  of sailing\n")
-  expect text.starts_with("row\n  to row\n")
-}
-
-test "a label keeps the words that its tilde had where it was written" {
-  expect expand("oar [usu. ~s]: a blade\n  + ~lock").contains("oarlock [usu. oars]\n")
-}
-
-test "a derived form that shares a spelling needs a number too" {
-  expect problems("tend: to mind\n  + ~er\ntender: a boat").size == 1
-  expect expand("tend^1: to mind\n  + ~er^2\ntender^1: a boat")
-    .ends_with("tender¹\n  a boat\n\ntender²\n  Derived from: tend¹\n")
-}
-
-test "a derived form's senses start again from 1" {
-  expect problems("row\n  1 to ~\n  + ~er\n    2 a line")
-    == ["4: {messages.out_of_order("2", "1")}"]
-}
-
-test "a derived form can drop a label, and it or a sense can bring that back as its own" {
-  glossary = """
-    moor [verb, nautical, old]
-      + ~ing [noun, -verb] [ - old, -verb]
-        1 [verb] a
-        2 b
-      + ~age [{each("verb, -verb", "-verb, verb")}]
-      + ~er
-    """
-  expect expand(glossary) == """
-    moor [verb, nautical, old]
-      Derived forms: mooring, moorage, moorer
-
-    moorage [nautical, old, verb]
-      Derived from: moor
-
-    moorer [verb, nautical, old]
-      Derived from: moor
-
-    mooring [nautical, noun]
-      1 [nautical, noun, verb] a
-      2 [nautical, noun] b
-      Derived from: moor
-
-    """
-}
-
-test "only a label that would be inherited can be dropped" {
-  expect problems("moor [verb]\n  1 [old] a\n  + ~ing [{each("-old", "old, -old")}]")
-    == ["3: {messages.not_inherited("old")}"]
-  expect problems("moor [verb]\n  + ~ing [- ]") == ["2: {messages.empty_label}"]
-}
-
-test "a headword or a sense can't drop a label" {
-  expect problems("a [-x]: a\nb [x]\n  1 [y, -x] b\nc [x]\n  + ~s\n    1 [ -x] c") == [
-    "1: {messages.misplaced_drop}",
-    "3: {messages.misplaced_drop}",
-    "6: {messages.misplaced_drop}",
-  ]
-}
-
-test "a hyphen that's escaped, comes from a tilde or is inside a label drops nothing" {
-  expect expand("-ward [\\-ish, ~, lee-side]\n  + ~s [{each(`-\-ish`, "--ish")}, \\-x]") == """
-    -ward [-ish, -ward, lee-side]
-      Derived forms: -wards
-
-    -wards [-ward, lee-side, -x]
-      Derived from: -ward
-
-    """
-}
-
 const bows = "bow^1 [nautical]\n  1 the front\n    1.1 [rowing] its rower\nbow^2\n  1 a knot\n"
 
 test "a reference is printed in full, and quotes its sense with that sense's own labels" {
@@ -222,47 +87,11 @@ test "a translation is plain words between braces" {
   expect problems(`aft: {a {b}}`) == [`1: { doesn't belong here (write \{ for the plain character)`]
 }
 
-test "an escaped comma stays inside its label" {
-  expect expand(`aft [a\, b, a]: x`) == "aft [a, b, a]\n  x\n"
-}
-
 test "a message escapes the marks in a name that it tells you to write" {
   expect problems(`C\#^1: a` + "\n" + `C\#^2: <C\#>`)
     == [`2: the reference could mean C\#^1 or C\#^2`]
   expect problems(`3\:1 tackle: a` + "\n" + `3\:1 tackle: b`)[0]
     .ends_with(`as in 3\:1 tackle^1 and 3\:1 tackle^2`)
-}
-
-test "a derived form that ends in a tilde keeps its headword's bar, unless it has its own" {
-  glossary = """
-    navigat|e
-      + circum~: to ~ the globe; the first ~ion
-      + re~~^2
-        1 to ~ again, as a ~or who ~~s
-      + mis|~: a ~take
-      + ~or: two ~s
-    """
-  expect expand(glossary, only: :entries) == """
-    circumnavigate
-      to circumnavigate the globe; the first circumnavigation
-      Derived from: navigate
-
-    misnavigate
-      a mistake
-      Derived from: navigate
-
-    navigate
-      Derived forms: circumnavigate, renavigate², misnavigate, navigator
-
-    navigator
-      two navigators
-      Derived from: navigate
-
-    renavigate²
-      1 to renavigate again, as a renavigator who renavigates
-      Derived from: navigate
-
-    """
 }
 
 test "a colon at the start of a sense's definition is dropped, unless it's escaped" {

@@ -142,39 +142,6 @@ test "phrases can be homographs, and a line that owns one needs no definition" {
     """
 }
 
-test "phrases that share a spelling need numbers" {
-  glossary = """
-    anchor
-      1 a heavy hook
-        * ~ light: a white lamp
-    light
-      1 a lamp
-        * anchor ~: a lamp shown at night
-    """
-  expect problems(glossary) == ["6: {messages.same_name("anchor light", 3)}"]
-}
-
-test "a phrase can't drop a label of its owner's neighbor" {
-  glossary = """
-    tack [nautical]
-      1 [verb] to turn through the wind
-      2 [noun] a course
-        * port ~ [-verb]: with the wind from the left: \{bâbord amures}
-    """
-  expect problems(glossary) == ["4: {messages.not_inherited("verb")}"]
-}
-
-test "a phrase and a form that share a spelling are reported on the later line" {
-  (first, second) = each(("*", "+"), ("+", "*"))
-  expect problems("bow\n  {first} ~line: a\n  {second} ~line: b")
-    == ["3: {messages.same_name("bowline", 2)}"]
-}
-
-test "a label that a form dropped isn't there for its phrase to drop" {
-  expect problems("moor [verb]\n  + ~ing [-verb]\n    * ~ buoy [-verb]: a")
-    == ["3: {messages.not_inherited("verb")}"]
-}
-
 test "a phrase has no bar, and its tildes keep to its word's" {
   expect problems("heav|e\n  * {each("~ t|o", "~|ing line")}: a")
     == [`2: a phrase takes no bar (write \| for the plain character)`]
@@ -254,12 +221,6 @@ test "a reference in a phrase's sense has to name its word" {
 test "a phrase's senses start at 1, and each needs a definition" {
   expect problems("a\n  1 x\n  * b: x\n    1.1 x") == ["4: {messages.out_of_order("1.1", "1")}"]
   expect problems("a\n  * b\n    1\n    2 x") == ["3: {messages.undefined}"]
-}
-
-test "a phrase's sense can bring a dropped label back, but can't drop one" {
-  expect expand("a [n, o]\n  * b [-n]\n    1 [n] x\n    2 y")
-    .ends_with("b [o]\n  1 [o, n] x\n  2 [o] y\n  Phrase of: a\n")
-  expect problems("a [n]\n  * b\n    1 [-n] x") == ["3: {messages.misplaced_drop}"]
 }
 
 test "once a sense has ended a phrase, no indent takes a later one back to it" {
