@@ -138,6 +138,13 @@ test "a name that's used twice is reported with both of its lines" (
   expect problems(page.text(lines)) == ["{page.line_number(lines.size - 1)}: {message}"]
 }
 
+test "a message escapes the marks in a name that it tells you to write" {
+  expect problems(`C\#^1: a` + "\n" + `C\#^2: <C\#>`)
+    == [`2: the reference could mean C\#^1 or C\#^2`]
+  expect problems(`3\:1 tackle: a` + "\n" + `3\:1 tackle: b`)[0]
+    .ends_with(`as in 3\:1 tackle^1 and 3\:1 tackle^2`)
+}
+
 const name_chars = "aя1.,+*#:[]\{}<>|^~⁓\\² \u{a0}"
 
 test "the names that messages suggest mend the mistakes" (first: u8, others: [u8?; 4]) {

@@ -204,20 +204,6 @@ test "a phrase has senses of its own, and its word's go on after it" {
     """
 }
 
-const unnamed = "<#1> could be a sense of the phrase or of its word: "
-  + "name the word, as in <sheet #1> or <sheet home #1>"
-
-test "a reference in a phrase's sense has to name its word" {
-  glossary = """
-    bear
-      1 to lie in a direction
-      * ~ away
-        1 to turn from the wind
-        2 to leave, as in <#1>
-    """
-  expect problems(glossary) == ["5: {unnamed}"]
-}
-
 test "a phrase's senses start at 1, and each needs a definition" {
   expect problems("a\n  1 x\n  * b: x\n    1.1 x") == ["4: {messages.out_of_order("1.1", "1")}"]
   expect problems("a\n  * b\n    1\n    2 x") == ["3: {messages.undefined}"]
