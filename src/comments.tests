@@ -5,6 +5,11 @@ import ./messages
 import ./model { Plan }
 import ./pages { Page, lines_of }
 
+test "comments, blank lines and line endings don't change the output" (plan: Plan, page: Page) {
+  model = plan.model()
+  expect expand(page.text(lines_of(model))) == model.output()
+}
+
 test "a headword that begins with # can't pass for a comment" {
   expect problems("jib [dated]: a foresail\n#1 genoa\n  1 the largest ~: \{génois}")
     == ["2: {messages.bare_hash}"]

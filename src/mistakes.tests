@@ -3,13 +3,8 @@
 import ./expander
 import ./helpers { problems }
 import ./messages
-import ./model { Model, Plan, escape }
+import ./model { Plan, escape }
 import ./pages { Page, lines_of }
-
-test "comments, blank lines and line endings don't change the output" (plan: Plan, page: Page) {
-  model = plan.model()
-  expect expander.expand(page.text(lines_of(model))) == model.output()
-}
 
 // A slip's text is added to the end of a line, or takes the place of an indented one.
 table Slip     | is_whole_line: Bool | text: Str     | message: Str {

@@ -1,3 +1,4 @@
+// The entries and the mistakes that the reader finds, before anything is sorted or printed.
 import ./helpers { notation_mistakes }
 
 fn only_entry(text: Str) -> Entry {
