@@ -5,6 +5,20 @@ const example_expanded: [u8] = embed "../examples/boating.expanded.txt"
 
 expect expand(example).bytes == example_expanded
 
+test "a glossary may have a byte order mark, CR LF, swung dashes and periods after its numbers" {
+  glossary = "\u{feff}moor|ing [nautical] [usu. ⁓⁓s]\r\n"
+    + "  1. [harbor, nautical] a ⁓ for ⁓ed boats\r\n"
+    + "    1.1. the ⁓'s buoy\r\n"
+    + "  2. a ⁓-line"
+  expect expand(glossary) == """
+    mooring [nautical, usu. moorings]
+      1 [nautical, usu. moorings, harbor] a mooring for moored boats
+        1.1 [nautical, usu. moorings, harbor] the mooring's buoy
+      2 [nautical, usu. moorings] a mooring-line
+
+    """
+}
+
 test "wording that only looks like a cut number, a comment or a lost indent is kept" {
   glossary = """
     2\\:1 purchase: a tackle that gives 2:1: \{palan}

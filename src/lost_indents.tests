@@ -81,6 +81,11 @@ test "the headword's next sense number is a slip, whatever forms and phrases com
   expect notation_mistakes("{glossary}\n{each("1.1", "2", "4")} y: x") == []
 }
 
+test "a 1 after a headword's forms is a slip, if that headword has no senses" {
+  expect problems("row: to pull an oar\n  + ~er\n    1 one who rows\n1 a line: \{rang}\n")
+    == ["4: {messages.unindented_sense_or_form}"]
+}
+
 test "the line above says which sense is next, even if its entry has a mistake" {
   expect notation_mistakes("aft\n  1 back\nbow: ]\n2 stroke: an engine") == [(3, :stray_mark(']'))]
   expect notation_mistakes("bow\n  1 ]\n2 rower: x")

@@ -35,7 +35,30 @@ test "a reference can have a tilde, lead to a derived form, and lead in a circle
     """
 }
 
+test "a sense with no definition isn't quoted, and nor is a reference inside a quote" {
+  glossary = """
+    aft: toward the <stern #1.1>; see <stern #1>
+    stern
+      1 [nautical]
+        1.1 the part that lies <aft>
+
+    """
+  expect expand(glossary) == """
+    aft
+      toward the stern (sense 1.1); see stern (sense 1)
+        → stern (sense 1.1) [nautical]: the part that lies aft
+
+    stern
+      1 [nautical]
+        1.1 [nautical] the part that lies aft
+          → aft: toward the stern (sense 1.1); see stern (sense 1)
+
+    """
+}
+
 test "a reference that could mean two words, or none, is refused" {
+  expect problems("bow^1: the front\nbow^2: a knot\naft: away from the <bow>\n")
+    == ["3: {messages.ambiguous("bow")}"]
   expect problems(bows + "z: <bow #1.1>\ny: <bow^3>, <Bow>\nx: <bow^2 #1.1>, <x^1>, <#1>") == [
     "6: {messages.ambiguous("bow")}",
     "7: {messages.unknown_entry("bow^3")}",

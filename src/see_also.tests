@@ -314,6 +314,39 @@ test "phrases that are homographs are each named, with their own numbers" {
     == ["bow: port bow²; port bow¹⁰"]
 }
 
+test "phrases that are homographs are in the order of their numbers, and not of their owners" {
+  glossary = """
+    line: a rope
+    bow^1: the front
+      * ~ line^10: a mooring rope
+    bow^2: a knot
+      * ~ line^2: a cord
+
+    """
+  expect expand(glossary) == """
+    bow¹
+      the front
+      Phrases: bow line¹⁰
+
+    bow²
+      a knot
+      Phrases: bow line²
+
+    bow line²
+      a cord
+      Phrase of: bow²
+
+    bow line¹⁰
+      a mooring rope
+      Phrase of: bow¹
+
+    line
+      a rope
+      See also: bow line²; bow line¹⁰
+
+    """
+}
+
 test "a phrase that's written under one homograph isn't named under another" {
   expect pointers(["bow^1", "  * {each("~", "bow")} line: x", "bow^2: x", "line: x"])
     == ["line: bow line"]

@@ -8,6 +8,11 @@ test "a colon between two digits can't end a spelling" {
     == ["2: {messages.colon_between_digits}"]
 }
 
+test "escaping the digit before a colon doesn't let that colon end the spelling" {
+  expect problems("tackle: ropes and blocks\n\\2:1 purchase: \{palan}\n")
+    == ["2: {messages.colon_between_digits}"]
+}
+
 test "a colon between digits is fine if it's escaped, follows a homograph number or ends nothing" {
   glossary = """
     2\\:1 purchase [3:1]: a tackle that gives 2:1: \{palan}
