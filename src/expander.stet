@@ -43,6 +43,8 @@ pub fn expand(input: [u8], only: Section? = none) -> Text {
 }
 
 fn entries_text(glossary: Glossary, entries: [Entry]) -> Text {
+  proved require every entry in entries { glossary.has(entry) }
+
   index = WordIndex(entries)
   entries
     .map(entry => layout.entry_text(glossary, entry, index.phrases_for(entry.name, glossary)))

@@ -43,6 +43,8 @@ fn add_position(edit by_word: Map<Text, List<Int>>, words: Set<Text>, at: Int) {
 // Returns the phrases that this entry's "See also" line names. An entry that shares its spelling
 // has none, since nothing says which homograph a phrase has in it.
 pub fn WordIndex.phrases_for(self, name: Name, glossary: Glossary) -> List<Name> {
+  proved require glossary.named(name) is not none
+
   // It's just the other phrases that this word leads to, once each and in the entries' order.
   claim if glossary.is_shared(name.spelling) {
     result.is_empty()
@@ -82,7 +84,10 @@ pub fn WordIndex.phrases_for(self, name: Name, glossary: Glossary) -> List<Name>
 
   proof positions_pick_phrases(name.spelling, @entries, @entries.size)
   found = @by_word.get(name.spelling) else return []
-  if glossary.is_shared(name.spelling) { return [] }
+
+  // Only a numbered entry can share its spelling, so the others are spared a slow lookup.
+  if name.homograph is not none and glossary.is_shared(name.spelling) { return [] }
+
   phrases = found.map(at => @entries[at].name)
   prove phrases == @entries.filter(entry => leads_to(name.spelling, entry)).map(entry => entry.name)
   phrases.filter(phrase => phrase != name)
