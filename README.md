@@ -58,7 +58,7 @@ begin with `#`. Each other line is one of these, and can be of any length:
 |-|-|
 | `headword [labels]: definition` | An entry. It isn't indented. The labels are optional, and so is the definition if anything is beneath it. |
 | `2.1 [labels] definition` | A sense, which is indented. Its number says where it belongs, at any indent: 2.1 is beneath 2. Numbers start at 1 and have no gaps. One colon at the start of the definition is dropped, as in `1 [dated]: a gate` or `2 : a harbor`, and `\:` is kept. |
-| `+ ~ion [labels]: definition` | A derived form, also indented. It becomes an entry of its own, and needs no definition. The senses that follow it are its own, and start again at 1. |
+| `+ ~ion [labels]: definition` | A derived form, also indented. It becomes an entry of its own, and needs no definition. It inherits the labels on its headword's line, and none from the numbered senses. The senses that follow it are its own, and start again at 1. |
 | `* ~ home [labels]: definition` | A phrase or a compound, also indented. It becomes an entry of its own, and needs a definition or senses. See [Phrases](#phrases). |
 
 A headword's own senses go above its derived forms. Line each `+` up with those senses, and indent a
