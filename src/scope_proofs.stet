@@ -353,6 +353,8 @@ proof fn sense_is_read(
   claim has_read(after.drafts, lines, start, at + 1) and is_in_scope(after, lines, start, at + 1)
 
   draft = after.drafts[changed]
+
+  // If this sense is in a phrase, it's the one that the line above is in, so it's the last draft.
   phrase_follows(lines, at)
   line_keeps_scope(before.drafts[before.word_draft], lines, at)
   earlier_lines_stay(before, after, changed, lines, start, at)
